@@ -1,0 +1,37 @@
+// The same few rows of every frame, as they're stored in the files.
+import ./ppm { Depth }
+
+// The hot loops work on this many 16-bit values at once: frames, in groups, or pixels, in a tile.
+pub const lanes = 16
+
+// Samples are counted in 16 bits, and 65,535 of the brightest still add up to less than 2^32.
+pub type FrameCount = Int where 1 <= it <= 65_535
+
+const cache_line = 64
+
+// Frame f's rows begin at `bytes[f * stride]`. Zeros pad each frame's rows to whole tiles, and the
+// frames to whole groups, so that the hot loops need no code for what's left over.
+pub type Strip {
+  pub readonly frames: FrameCount,
+  pub readonly pixels: Size,
+  pub readonly depth: Depth,
+  pub readonly stride: Size,
+  pub readonly bytes: List<u8>,
+}
+
+// Makes a black strip that has `pixels` of each frame.
+pub fn Strip.new(frames: FrameCount, pixels: Size, depth: Depth) -> Strip {
+  // An odd number of cache lines spreads one pixel's samples over the whole cache. With a power of
+  // two, they would all compete for the same few places in it.
+  lines = (pixels.round_up(lanes) * depth.pixel_bytes).ceil_div(cache_line) | 1
+  stride = lines * cache_line
+  Strip { frames, pixels, depth, stride, bytes: List.filled(frames.round_up(lanes) * stride, 0) }
+}
+
+// Lets `fill` write one frame's rows.
+pub fn Strip.load<E>(edit self, frame: Size, fill: fn(edit [u8]) fails E) fails E {
+  require frame < @frames
+
+  start = frame * @stride
+  fill(edit @bytes[start..start + @pixels * @depth.pixel_bytes])
+}

@@ -1,2 +1,20 @@
+// Colors, and how bright they are.
+
 // A color, in the units of the frames that it comes from.
 pub data Color { red: u16, green: u16, blue: u16 }
+
+// Rec. 709's weights, in 256ths.
+pub const red_weight = 54
+pub const green_weight = 183
+pub const blue_weight = 19
+
+// It isn't rounded, so it takes 8 more bits than a channel does.
+pub inline fn Color.brightness(self) -> u32 {
+  red_weight * u32(@red) + green_weight * u32(@green) + blue_weight * u32(@blue)
+}
+
+// Returns the one color that has this brightness, red and blue. There has to be one.
+pub inline fn Color.with_brightness(brightness: u32, red: u16, blue: u16) -> Color {
+  weighted_green = Int(brightness) - red_weight * Int(red) - blue_weight * Int(blue)
+  Color { red, green: u16(weighted_green / green_weight), blue }
+}

@@ -1,4 +1,5 @@
 // Transposes a few pixels of a strip, from frame-by-frame order into pixel-by-pixel order.
+import ./color { Color }
 import ./ppm { Depth }
 import ./strip { FrameCount, Strip, lanes }
 
@@ -22,6 +23,10 @@ pub type Tile {
 
 // One pixel's samples.
 pub data Samples { reds: [Row], greens: [Row], blues: [Row] }
+
+pub inline fn Samples.at(self, group: Size, lane: Size) -> Color {
+  Color { red: @reds[group][lane], green: @greens[group][lane], blue: @blues[group][lane] }
+}
 
 pub fn Tile.new(frames: FrameCount) -> Tile {
   groups = u16(frames.ceil_div(lanes))

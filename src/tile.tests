@@ -1,4 +1,4 @@
-import ./scenes { Shoot, rgb }
+import ./scenes { Shoot }
 
 test "each pixel's samples lie together, in the frames' order" (shoot: Shoot) {
   scene = shoot.scene()
@@ -6,12 +6,8 @@ test "each pixel's samples lie together, in the frames' order" (shoot: Shoot) {
   var tile = Tile.new(strip.frames)
   for pixel in 0..strip.pixels {
     if pixel % 16 == 0 { tile.load(strip, pixel) }
-    Samples { reds, greens, blues } = tile.samples(pixel % 16)
-    found = List.filled_by(strip.frames, frame => {
-      (group, lane) = (frame / 16, frame % 16)
-      rgb(reds[group][lane], greens[group][lane], blues[group][lane])
-    })
-
+    samples = tile.samples(pixel % 16)
+    found = List.filled_by(strip.frames, frame => samples.at(frame / 16, frame % 16))
     expect found == scene.samples(pixel)
   }
 }

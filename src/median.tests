@@ -1,0 +1,50 @@
+import ./model { plain_median }
+import ./ppm { Format }
+import ./scenes { Scene, Shoot, rgb }
+
+fn scene_medians(scene: Scene) -> List<Color> {
+  strip = scene.strip()
+  var tile = Tile.new(strip.frames), medians = List<Color>()
+  var selector = Selector.new(tile)
+  for first_pixel in 0..strip.pixels by 16 {
+    tile.load(strip, first_pixel)
+    medians.extend(selector.medians(tile, strip.depth))
+  }
+
+  medians.truncate(strip.pixels)
+  medians
+}
+
+fn median_of(samples: [Color], max_value: u16) -> Color {
+  format = Format { width: 1, height: 1, max_value }
+  scene_medians(Scene { format, frames: samples.map(sample => List.filled(1, sample)) })[0]
+}
+
+test "selection finds what sorting does" (shoot: Shoot) {
+  scene = shoot.scene()
+  for pixel, median in scene_medians(scene) { expect median == plain_median(scene.samples(pixel)) }
+}
+
+test "the median is a whole sample, and not each channel's own" {
+  (red, green, blue) = (rgb(255, 0, 0), rgb(0, 255, 0), rgb(0, 0, 255))
+  expect median_of([green, blue, red], each(255, 65_535)) == red
+}
+
+test "of two middle samples, the darker is chosen" {
+  grays = [rgb(9, 9, 9), rgb(1, 1, 1), rgb(200, 200, 200), rgb(5, 5, 5)]
+  expect median_of(grays, each(255, 65_535)) == rgb(5, 5, 5)
+}
+
+test "a passer-by who is exactly as bright as the pavement loses to it" {
+  (pavement, coat) = (rgb(100, 100, 100), each(rgb(119, 100, 46), rgb(81, 100, 154)))
+  var samples = List.filled(3, pavement)
+  samples[each(0..3)] = coat
+  expect median_of(samples, each(255, 65_535)) == pavement
+}
+
+test "white is told apart from padding" {
+  top = each(u16(255), 65_535)
+  (white, black) = (rgb(top, top, top), rgb(0, 0, 0))
+  expect median_of([white, black, white], top) == white
+  expect median_of([black, white, black], top) == black
+}

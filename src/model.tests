@@ -10,3 +10,22 @@ pub fn plain_median(samples: [Color]) -> Color {
 
   in_order[(samples.size - 1) / 2]
 }
+
+pub fn plain_agreeing(samples: [Color], tolerance: Int) -> List<Color> {
+  median = plain_median(samples)
+  samples.filter(sample => {
+    (Int(sample.red) - median.red).abs() <= tolerance
+      and (Int(sample.green) - median.green).abs() <= tolerance
+      and (Int(sample.blue) - median.blue).abs() <= tolerance
+  })
+}
+
+pub fn plain_mean(samples: [Color]) -> Color {
+  Color {
+    red: nearest(samples.sum(sample => Int(sample.red)), samples.size),
+    green: nearest(samples.sum(sample => Int(sample.green)), samples.size),
+    blue: nearest(samples.sum(sample => Int(sample.blue)), samples.size),
+  }
+}
+
+fn nearest(sum: Int, count: Int) -> u16 { u16(sum / count + Int(2 * (sum % count) >= count)) }

@@ -1,0 +1,41 @@
+import ./model { plain_agreeing, plain_mean, plain_median }
+import ./ppm { Format }
+import ./scenes { Scene, Shoot, rgb }
+import ./tile { Tile }
+
+// The number of samples that agree at the scene's first pixel, and their mean.
+fn survey(scene: Scene, tolerance: u16) -> (Int, Color) {
+  var tile = Tile.new(scene.frames.size)
+  tile.load(scene.strip(), 0)
+  median = plain_median(scene.samples(0))
+  agreeing = count(tile.samples(0), tile.padding, median, tolerance)
+  (agreeing, mean(tile.samples(0), tile.padding, median, tolerance, agreeing))
+}
+
+fn one_pixel(samples: [Color]) -> Scene {
+  format = Format { width: 1, height: 1, max_value: 65_535 }
+  Scene { format, frames: samples.map(sample => List.filled(1, sample)) }
+}
+
+test "the count and the mean are those of a plain filter" (shoot: Shoot, tolerance: u16) {
+  scene = shoot.scene()
+  agreeing = plain_agreeing(scene.samples(0), tolerance)
+  expect survey(scene, tolerance) == (agreeing.size, plain_mean(agreeing))
+}
+
+test "a sample at the tolerance agrees, and one past it in any channel doesn't" {
+  gray = rgb(100, 100, 100)
+  expect survey(one_pixel([gray, gray, rgb(109, 91, 109)]), 9) == (3, rgb(103, 97, 103))
+
+  past = each(90, 110)
+  outlier = each(rgb(past, 100, 100), rgb(100, past, 100), rgb(100, 100, past))
+  expect survey(one_pixel([gray, gray, outlier]), 9) == (2, gray)
+}
+
+test "padding doesn't count as black samples" {
+  expect survey(one_pixel([rgb(2, 2, 2)]), each(u16(5), 65_535)) == (1, rgb(2, 2, 2))
+}
+
+test "a half is rounded up" {
+  expect survey(one_pixel([rgb(0, 0, 0), rgb(1, 2, 3)]), 3) == (2, rgb(1, 1, 2))
+}

@@ -34,6 +34,19 @@ pub fn Format.depth(self) -> Depth {
 
 pub fn Format.header_text(self) -> Text { "P6\n{@width} {@height}\n{@max_value}\n" }
 
+// Returns true if no value in these pixels is above the maximum.
+pub simd fn Format.allows_values(self, pixels: [u8]) -> Bool {
+  if @max_value is 255 | 65_535 { return true }
+
+  var highest: u16 = 0
+  match @depth() {
+    :one_byte => for value in pixels { highest = max(highest, u16(value)) }
+    :two_bytes => for i in 0..pixels.size / 2 { highest = max(highest, pixels.load_be16(2 * i)) }
+  }
+
+  highest <= @max_value
+}
+
 // Reads the header from `start`, the first bytes of a file that has `file_size` in all. If it fails
 // with :header_cut_short, a longer start may still succeed.
 pub fn parse_header(start: [u8], file_size: Size) -> Header {

@@ -86,6 +86,12 @@ pub fn raster(pixels: [Color], max_value: u16) -> List<u8> {
   bytes
 }
 
+// A whole PPM file.
+pub fn ppm_file(format: Format, pixels: [Color], comment: Str = "") -> List<u8> {
+  header = "P6\n{comment}{format.width} {format.height}\n{format.max_value}\n"
+  concat([header, raster(pixels, format.max_value)])
+}
+
 // The whole scene, as one strip.
 pub fn Scene.strip(self) -> Strip {
   var strip = Strip.new(@frames.size, @format.width * @format.height, @format.depth())

@@ -1,0 +1,46 @@
+import system { FakeDisk }
+import ./scenes { Scene, make_scene, ppm_file }
+
+with Fs, Disk, FileInfo, FileControl = FakeDisk.new()
+
+fn open_both() -> Frames { Frames.open(["a", "b"]) }
+
+test "a strip has the same rows of each frame, however long their headers are" {
+  format = Format { width: 5, height: 4, max_value: each(u16(255), 4095) }
+  scene = make_scene(format, 2, :noise, 1)
+  Fs.files["a"] = ppm_file(format, scene.frames[0])
+  Fs.files["b"] = ppm_file(format, scene.frames[1], "#{"x".repeat(each(1, 500, 3000))}\n")
+
+  middle = Scene {
+    format: Format { ..format, height: 2 },
+    frames: scene.frames.map(frame => copy frame[5..15]),
+  }
+
+  expect open_both().read_strip(1, 2).bytes == middle.strip().bytes
+}
+
+test "frames have to match in width, height and depth" {
+  Fs.files["a"] = copy "P6 2 1 255\nrgbrgb".bytes
+  Fs.files["b"] = copy each("P6 1 2 255\nrgbrgb", "P6 1 1 255\nrgb", "P6 2 1 254\nrgbrgb").bytes
+  expect open_both() fails BadFrame { name: "b", .. }
+}
+
+test "a file that ends inside a long comment is refused" {
+  Fs.files["a"] = concat(["P6 #", "x".repeat(2000)])
+  expect open_both() fails BadFrame { name: "a", reason: "it ends inside its header" }
+}
+
+test "a value above the frame's maximum is refused" {
+  (header, at_most, above) =
+    each(("P6 1 1 98\n", "bbb", "bbc"), ("P6 1 1 24930\n", "ababab", "ababac"))
+  Fs.files["a"] = concat([header, at_most])
+  Fs.files["b"] = concat([header, above])
+  expect open_both().read_strip(0, 1) fails BadFrame { name: "b", .. }
+}
+
+test "a frame that's replaced during the run is noticed" {
+  for name in ["a", "b"] { Fs.files[name] = copy "P6 1 1 255\nrgb".bytes }
+  frames = open_both()
+  io.save("b", each("P6 1 1 255\nRGB", "P6"))
+  expect frames.read_strip(0, 1) fails io.Error { path: "b", reason: :changed, .. }
+}

@@ -39,6 +39,8 @@ pub fn Frames.open(paths: [Path]) -> Frames {
 fn read_header(file: io.File, file_size: Size) -> Header {
   var size = min(first_read_bytes, file_size)
   loop {
+    decreases file_size - size
+
     start = file.read_exact(0, size) else fail file.error(:changed)
     header = ppm.parse_header(start, file_size) catch problem {
       if problem is not :header_cut_short or size == file_size {

@@ -19,7 +19,7 @@ fn one_pixel(samples: [Color]) -> Scene {
 
 test "the count and the mean are those of a plain filter" (shoot: Shoot, tolerance: u16) {
   scene = shoot.scene()
-  agreeing = plain_agreeing(scene.samples(0), tolerance)
+  agreeing = plain_agreeing(scene.samples(0), plain_median(scene.samples(0)), tolerance)
   expect survey(scene, tolerance) == (agreeing.size, plain_mean(agreeing))
 }
 

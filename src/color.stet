@@ -18,3 +18,10 @@ pub inline fn Color.with_brightness(brightness: u32, red: u16, blue: u16) -> Col
   weighted_green = Int(brightness) - red_weight * Int(red) - blue_weight * Int(blue)
   Color { red, green: u16(weighted_green / green_weight), blue }
 }
+
+// The largest difference in any channel.
+pub inline fn Color.distance(self, other: Color) -> u16 {
+  max(gap(@red, other.red), max(gap(@green, other.green), gap(@blue, other.blue)))
+}
+
+inline fn gap(a: u16, b: u16) -> u16 { max(a, b) - min(a, b) }

@@ -27,7 +27,26 @@ Options is cli.Cli {
   frames as "FRAME", out as "-o --out PICTURE", map as "-m --map MAP", mode as "--mode"
 }
 
+// Catches a slip that would destroy a frame, or that would stack last time's output with them, as
+// `*.ppm` does on a second run.
+fn refuse_overwriting(options: Options) {
+  (out, map) = (options.out.path(), options.map.path())
+  if io.is_same_file(out, map) or io.is_within(out, map) {
+    fail cli.invalid("empty-square", "--out and --map are the same file")
+  }
+
+  for frame in options.frames {
+    if io.is_same_file(frame.path(), out) or io.is_same_file(frame.path(), map) {
+      fail cli.invalid("empty-square", "{frame.text()} is both a frame and an output")
+    }
+  }
+}
+
 fn run(options: Options) {
+  claim before develop(_, _, _, _, _) { refuse_overwriting returned _ }
+  claim never uses files except [files.read, develop]
+
+  refuse_overwriting(options)
   frames = Frames.open(options.frames.map(file => file.path()))
   min_agreeing = options.min_agreeing else majority(frames.count)
   policy = Policy { mode: options.mode, tolerance: options.tolerance, min_agreeing }
@@ -45,6 +64,7 @@ fn main() -> u8 {
   options = cli.read<Options>("empty-square") catch e { return cli.report(e) }
   run(options) catch failure {
     return match failure {
+      cli.Error(error) => cli.report(error)
       io.Error(error) => io.report(1, "empty-square: {error}")
       BadFrame(frame) => {
         io.report(1, "empty-square: {frame.name}: {system.unquoted_line(frame.reason)}")

@@ -1,6 +1,8 @@
 // These tests run the real main on a simulated machine.
 import random
-import server/scenarios { CommandResult, read_file_bytes, run_command, write_file }
+import server/scenarios {
+  CommandResult, check_all_or_nothing, check_concurrent, read_file_bytes, run_command, write_file,
+}
 import ./model { plain_stack }
 import ./ppm { Format }
 import ./scenes { Low, Scene, Shoot, ppm_file }
@@ -106,4 +108,41 @@ test "a mistake in the command line exits with 2" with scenarios {
 
     expect run_command(arguments).exit_code == 2
   })
+}
+
+test "an output can't be a frame or the other output" with scenarios {
+  with_square(() => {
+    outputs = each("-o b -m map", "-o out -m ./b", "-o out -m ./out")
+    expect run_command("a b c {outputs}").exit_code == 2
+    expect read_file_bytes("b") == "P6 2 1 255\n~0~PPP".bytes
+    expect read_file_bytes("out") is none and read_file_bytes("map") is none
+  })
+}
+
+test "damage that's found in the last strip leaves the old outputs" with scenarios {
+  with_square(() => {
+    write_file("tall", concat(["P6 1 40 98\n", "a".repeat(119), "z"]))
+    write_file("out", "old picture")
+    write_file("map", "old map")
+    expect run_command("tall -o out -m map --strip-rows 1") == CommandResult {
+      exit_code: 1,
+      stderr: "empty-square: tall: it has a value above its maximum of 98\n",
+    }
+
+    expect read_file_bytes("out") == "old picture".bytes
+    expect read_file_bytes("map") == "old map".bytes
+  })
+}
+
+// The two files can't be replaced in one step, so this looks at each by itself.
+test "whatever fails, each output is the old one or the new one" with scenarios {
+  with_square(() => {
+    write_file("out", "old picture")
+    write_file("map", "old map")
+    check_all_or_nothing("a b c -o out -m map", ignored_files: [each("out", "map")])
+  })
+}
+
+test "two runs on the same frames don't disturb each other" with scenarios {
+  with_square(() => check_concurrent("a b c -o out -m map", "c b -o out2 -m map2 --mode mean"))
 }

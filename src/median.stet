@@ -7,7 +7,7 @@
 import ./color { Color }
 import ./ppm { Depth }
 import ./strip { lanes }
-import ./tile { Row, Tile }
+import ./tile { Row, Tile, total }
 
 // AVX2 only compares signed numbers, so digits are stored with their top bit flipped.
 type SignedRow = [i16; lanes]
@@ -76,6 +76,55 @@ inline fn Selector.medians_of_words(edit self, tile: Tile) -> [Color; lanes] {
   medians
 }
 
+// Returns, for each pixel, the middle one by red, then green, then blue, of the samples whose
+// brightness is within `window` of its median's. The window is in a channel's units.
+pub simd fn Selector.stand_ins(
+  edit self,
+  tile: Tile,
+  depth: Depth,
+  medians: [Color; lanes],
+  window: u16,
+) -> [Color; lanes] {
+  for pixel in 0..lanes {
+    @keep_as_bright(tile, pixel, medians[pixel].brightness(), window)
+  }
+
+  bits = 8 * depth.channel_bytes
+  red = @select(tile, bits, sample => sample.red)
+  @narrow(tile.groups, red)
+  green = @select(tile, bits, sample => sample.green)
+  @narrow(tile.groups, green)
+  blue = @select(tile, bits, sample => sample.blue)
+
+  var stand_ins = medians
+  for k in 0..lanes {
+    stand_ins[k] = Color { red: red[k], green: green[k], blue: blue[k] }
+  }
+
+  stand_ins
+}
+
+// Starts a pixel's selection over, for the middle of the samples that are about this bright.
+inline fn Selector.keep_as_bright(edit self, tile: Tile, pixel: Size, target: u32, window: u16) {
+  groups = Int(tile.groups)
+  samples = tile.samples(pixel)
+  edit ruled_out = @ruled_out[pixel * groups..][..groups]
+  var counts = [u16(0); lanes]
+  for group in 0..groups {
+    var row = tile.padding[group]
+    for k in 0..lanes {
+      brightness = samples.at(group, k).brightness()
+      gap = max(brightness, target) - min(brightness, target)
+      row[k] |= if gap <= 256 * u32(window) { 0 } else { 0xffff }
+    }
+
+    for k in 0..lanes { counts[k] -%= ~row[k] }
+    ruled_out[group] = row
+  }
+
+  @ranks[pixel] = (total(counts) - 1) / 2
+}
+
 // Returns the next digit of each pixel's median.
 inline fn Selector.select(edit self, tile: Tile, bits: Size, digit_of: fn(Color) -> u16) -> Row {
   groups = Int(tile.groups)
@@ -131,8 +180,7 @@ inline fn Selector.narrow(edit self, groups: u16, found: Row) {
   }
 }
 
-// The count can't pass the number of frames, so it fits. A comparison gives -1 in each lane where
-// it's true, which is subtracted as it is.
+// A comparison gives -1 in each lane where it's true, which is subtracted as it is.
 inline fn count_below(digits: [SignedRow], limit: u16) -> u16 {
   signed_limit = signed(limit)
   var counts = [u16(0); lanes]
@@ -142,9 +190,7 @@ inline fn count_below(digits: [SignedRow], limit: u16) -> u16 {
     }
   }
 
-  var total: u16 = 0
-  for k in 0..lanes { total +%= counts[k] }
-  total
+  total(counts)
 }
 
 inline fn signed(digit: u16) -> i16 { i16.wrap(digit ^ 0x8000) }

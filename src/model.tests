@@ -10,9 +10,11 @@ pub fn plain_stack(scene: Scene, policy: Policy) -> Expected {
   var expected = Expected { picture: [], map: [], flagged: 0 }
   for pixel in 0..scene.format.width * scene.format.height {
     samples = scene.samples(pixel)
-    agreeing = plain_agreeing(samples, Int(policy.tolerance) * scene.format.max_value / 255)
+    tolerance = Int(policy.tolerance) * scene.format.max_value / 255
+    chosen = plain_choice(samples, tolerance, scene.format.max_value / 255)
+    agreeing = plain_agreeing(samples, chosen, tolerance)
     expected.picture.push(match policy.mode {
-      :median => plain_median(samples)
+      :median => chosen
       :mean => plain_mean(agreeing)
     })
 
@@ -29,20 +31,34 @@ pub fn plain_stack(scene: Scene, policy: Policy) -> Expected {
 }
 
 pub fn plain_median(samples: [Color]) -> Color {
-  in_order = samples.sorted_by(sample => {
-    (red, green, blue) = (Int(sample.red), Int(sample.green), Int(sample.blue))
-    (54 * red + 183 * green + 19 * blue, red, blue, green)
-  })
-
+  in_order = samples.sorted_by(sample => (luma(sample), sample.red, sample.blue, sample.green))
   in_order[(samples.size - 1) / 2]
 }
 
-pub fn plain_agreeing(samples: [Color], tolerance: Int) -> List<Color> {
+// Brightness, in 256ths of a channel's unit.
+pub fn luma(color: Color) -> Int {
+  54 * Int(color.red) + 183 * Int(color.green) + 19 * Int(color.blue)
+}
+
+fn plain_choice(samples: [Color], tolerance: Int, one_level: Int) -> Color {
   median = plain_median(samples)
+  with_median = plain_agreeing(samples, median, tolerance)
+  if 2 * with_median.size > samples.size { return median }
+
+  window = min(one_level, tolerance)
+  peers = samples.filter(sample => (luma(sample) - luma(median)).abs() <= 256 * window)
+  stand_in =
+    peers.sorted_by(sample => (sample.red, sample.green, sample.blue))[(peers.size - 1) / 2]
+  with_stand_in = plain_agreeing(samples, stand_in, tolerance)
+  is_another_color = plain_agreeing([stand_in], median, window).is_empty()
+  if is_another_color and with_stand_in.size > with_median.size { stand_in } else { median }
+}
+
+pub fn plain_agreeing(samples: [Color], chosen: Color, tolerance: Int) -> List<Color> {
   samples.filter(sample => {
-    (Int(sample.red) - median.red).abs() <= tolerance
-      and (Int(sample.green) - median.green).abs() <= tolerance
-      and (Int(sample.blue) - median.blue).abs() <= tolerance
+    (Int(sample.red) - chosen.red).abs() <= tolerance
+      and (Int(sample.green) - chosen.green).abs() <= tolerance
+      and (Int(sample.blue) - chosen.blue).abs() <= tolerance
   })
 }
 

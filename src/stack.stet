@@ -1,5 +1,6 @@
 // Turns a strip of every frame into the same strip of the picture and of the map.
 import ./agreement
+import ./choice { Choice, choose }
 import ./color { Color }
 import ./median { Selector }
 import ./ppm { Depth, MaxValue }
@@ -20,13 +21,12 @@ pub simd fn stack(strip: Strip, max_value: MaxValue, policy: Policy) -> Stacked 
 
   for first_pixel in 0..strip.pixels by lanes {
     tile.load(strip, first_pixel)
-    medians = selector.medians(tile, strip.depth)
+    choices = choose(tile, edit selector, strip.depth, tolerance, one_level: max_value / 255)
     for pixel in 0..min(lanes, strip.pixels - first_pixel) {
-      samples = tile.samples(pixel)
-      agreeing = agreement.count(samples, tile.padding, medians[pixel], tolerance)
+      Choice { color, agreeing } = choices[pixel]
       clean = match policy.mode {
-        :median => medians[pixel]
-        :mean => agreement.mean(samples, tile.padding, medians[pixel], tolerance, agreeing)
+        :median => color
+        :mean => agreement.mean(tile.samples(pixel), tile.padding, color, tolerance, agreeing)
       }
 
       mark = policy.map_color(agreeing, strip.frames)

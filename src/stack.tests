@@ -1,5 +1,5 @@
 import random
-import ./model { plain_stack }
+import ./model { plain_median, plain_stack }
 import ./ppm { Format }
 import ./policy { Mode }
 import ./scenes { Few, Palette, Scene, Shoot, make_scene, raster, rgb }
@@ -36,6 +36,48 @@ test "the frames' order changes nothing" (shoot: Shoot, mode: Mode, tolerance: u
   before = stack_scene(scene, policy)
   rng.shuffle(edit scene.frames)
   expect stack_scene(scene, policy) == before
+}
+
+fn stack_pixel(samples: [Color], max_value: u16, policy: Policy) -> Stacked {
+  format = Format { width: 1, height: 1, max_value }
+  stack_scene(Scene { format, frames: samples.map(sample => List.filled(1, sample)) }, policy)
+}
+
+test "a coat whose brightness falls within the pavement's noise leaves no speck" {
+  scale = each(1, 257)
+  colors = [(98, 98, 98), (101, 100, 100), (251, 60, 60), (101, 101, 101), (100, 102, 100)]
+  samples = colors.map(((red, green, blue)) => rgb(scale * red, scale * green, scale * blue))
+  expect plain_median(samples) == samples[2]
+
+  max_value = u16(255 * scale)
+  stacked =
+    stack_pixel(samples, max_value, Policy { mode: :median, tolerance: 16, min_agreeing: 3 })
+  expect stacked
+    == Stacked { picture: raster([samples[3]], max_value), map: [51, 51, 51], flagged: 0 }
+}
+
+test "a coat that agrees with only a little of the pavement leaves no speck either" {
+  coat = rgb(100, 99, 117)
+  samples = [rgb(99, 99, 99), rgb(100, 100, 100), coat, rgb(101, 101, 101), rgb(102, 102, 100)]
+  expect plain_median(samples) == coat
+  expect stack_pixel(samples, 255, Policy { mode: :median, tolerance: 16, min_agreeing: 3 })
+    == Stacked { picture: [100, 100, 100], map: [51, 51, 51], flagged: 0 }
+}
+
+test "gray frames give their exact median" (first: u16, others: [u16], tolerance: u8) {
+  values = [first] + others
+  samples = values.map(value => rgb(value, value, value))
+  middle = values.sorted()[(values.size - 1) / 2]
+  expect stack_pixel(samples, 65_535, Policy { mode: :median, tolerance, min_agreeing: 1 }).picture
+    == raster([rgb(middle, middle, middle)], 65_535)
+}
+
+test "a color that most frames have is kept" (shoot: Shoot, tolerance: u8, min_agreeing: Few) {
+  others = shoot.scene().samples(0)
+  samples = others + List.filled(others.size, others[0])
+  policy = Policy { mode: :median, tolerance, min_agreeing }
+  expect stack_pixel(samples, shoot.camera.max_value, policy).picture
+    == raster([others[0]], shoot.camera.max_value)
 }
 
 test "the most frames, all white, overflow no count or sum" {

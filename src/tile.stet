@@ -6,6 +6,13 @@ import ./strip { FrameCount, Strip, lanes }
 // One vector: a value for each frame of a group, or for each pixel of a tile.
 pub type Row = [u16; lanes]
 
+// Adds up a count of samples from each lane. That can't pass the number of frames, so it fits.
+pub inline fn total(counts: Row) -> u16 {
+  var sum: u16 = 0
+  for k in 0..lanes { sum +%= counts[k] }
+  sum
+}
+
 // How far ahead of the tile each frame is fetched, in bytes. The processor can't follow hundreds of
 // streams by itself.
 const prefetch_distance = 128

@@ -29,6 +29,14 @@ printf 'P6\n2 1\n255\nUUU\377\0\0' | cmp - map.ppm
 expect_exit 1 "$PROGRAM" missing.ppm --out clean.ppm --map map.ppm
 expect_text err 'no such file or folder'
 
+# A link to a frame is that frame.
+ln -s a.ppm soft.ppm
+ln a.ppm hard.ppm
+for link in soft.ppm hard.ppm; do
+  expect_exit 2 "$PROGRAM" a.ppm b.ppm --out "$link" --map map.ppm
+  expect_text err 'both a frame and an output'
+done
+
 # A pipe can't be read in strips, and mustn't make the program wait for a writer.
 mkfifo pipe.ppm
 expect_exit 1 "$PROGRAM" pipe.ppm --out clean.ppm --map map.ppm

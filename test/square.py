@@ -50,7 +50,11 @@ for bits in 8, 16:
             assert mark == FLAG or distance(color, truth) <= 16 + NOISE, (bits, mode, color, truth)
 
     # What's left from the loop is the median picture.
-    for samples, color, mark in zip(zip(*map(load, frames)), picture, marks):
+    for samples, color, mark, truth in zip(zip(*map(load, frames)), picture, marks, empty):
         assert color in samples
         agreeing = sum(distance(sample, color) <= 16 for sample in samples)
         assert (mark == FLAG) == (agreeing <= len(frames) // 2)
+
+        # Where the square was mostly in view, no speck of anybody's coat is left.
+        in_view = sum(distance(sample, truth) <= NOISE for sample in samples)
+        assert in_view <= len(frames) // 2 or mark != FLAG, (bits, color, truth)

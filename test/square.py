@@ -30,7 +30,7 @@ def run(frames, *options, cores=4):
 
 
 def distance(a, b):
-    return max(abs(x - y) for x, y in zip(a, b))
+    return max(abs(a[0] - b[0]), abs(a[1] - b[1]), abs(a[2] - b[2]))
 
 
 for bits in 8, 16:

@@ -1,0 +1,36 @@
+#!/usr/bin/env python3
+"""Runs the built program on 300 frames of 24 megapixels, and on the most frames that it takes."""
+import filecmp
+import os
+import resource
+import subprocess
+import sys
+
+SHOOT = os.path.join(os.path.dirname(os.path.abspath(__file__)), "..", "demo", "shoot.py")
+
+
+def run(frames):
+    """Returns the exit code and the peak memory in megabytes."""
+    command = [os.environ["PROGRAM"], *frames, "-o", "out", "-m", "map"]
+    process = subprocess.Popen(command, env={**os.environ, "STET_CORES": "4"})
+    _, status, usage = os.wait4(process.pid, 0)
+    return os.waitstatus_to_exitcode(status), usage.ru_maxrss // 1024
+
+
+# There are far more frames than the program may have open.
+resource.setrlimit(resource.RLIMIT_NOFILE, (64, 64))
+
+# Naming three files many times makes 21 GB to read, with little on disk. Just over half are empty.
+subprocess.run([sys.executable, SHOOT, ".", "2", "6000", "4000"], check=True)
+code, megabytes = run(["frame-000.ppm"] * 75 + ["empty.ppm"] * 151 + ["frame-001.ppm"] * 74)
+assert code == 0
+assert filecmp.cmp("out", "empty.ppm", shallow=False)
+assert megabytes < 300, megabytes
+
+for name, value in ("w", b"\xff"), ("b", b"\0"):
+    with open(name, "wb") as file:
+        file.write(b"P6\n20 2\n65535\n" + value * 240)
+
+assert run(["b"] * 32767 + ["w"] * 32768)[0] == 0
+assert filecmp.cmp("out", "w", shallow=False)
+assert run(["w"] * 65536)[0] == 2

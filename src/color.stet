@@ -10,6 +10,10 @@ pub const blue_weight = 19
 
 // It isn't rounded, so it takes 8 more bits than a channel does.
 pub inline fn Color.brightness(self) -> u32 {
+  // The weights add up to 256, so a gray is as bright as its value, and 8-bit colors fit in 16
+  // bits.
+  claim 256 * min(@red, min(@green, @blue)) <= result <= 256 * max(@red, max(@green, @blue))
+
   red_weight * u32(@red) + green_weight * u32(@green) + blue_weight * u32(@blue)
 }
 
@@ -17,6 +21,11 @@ pub inline fn Color.brightness(self) -> u32 {
 pub inline fn Color.with_brightness(brightness: u32, red: u16, blue: u16) -> Color {
   weighted_green = Int(brightness) - red_weight * Int(red) - blue_weight * Int(blue)
   Color { red, green: u16(weighted_green / green_weight), blue }
+}
+
+// So two different colors never tie in the order that the median is taken in.
+pub proof fn brightness_red_and_blue_determine_green(color: Color) {
+  claim Color.with_brightness(color.brightness(), color.red, color.blue) == color
 }
 
 // The largest difference in any channel.

@@ -22,3 +22,19 @@
 5. With outlier rejection, a sample that's far from the chosen one never tints the average.
 6. My frames are never overwritten, and a bad frame or a crash never leaves me half a picture.
 7. The frames don't have to fit in memory: only a few strips of them are held at a time.
+
+## Other rules
+- Brightness is 54 red + 183 green + 19 blue (Rec. 709's weights), on the values as they're stored.
+  Equally bright samples are ordered by red and then blue. Of two middle samples, the darker is taken.
+- A mean is rounded to the nearest value, and a half is rounded up.
+- A flagged pixel still gets its median or mean in the picture, and flags don't change the exit code.
+- The map's gray is the share of frames that disagree, out of 255, rounded up.
+- A run takes up to 65,535 frames, which is what its 16-bit counters hold. A file that's named twice
+  counts twice.
+- A frame has to be a regular file with one picture in it, and nothing after its last pixel.
+- An output that's also a frame or the other output is refused, as is a `--min-agreeing` above the
+  number of frames. Any other file with an output's name is replaced.
+- The map is replaced just before the picture, so a crash between the two leaves the new map beside
+  the old picture. Two runs at once that name the same outputs may leave one file from each.
+- A run that's killed leaves a hidden temporary file beside each output, which the next run removes.
+- A `--strip-rows` that needs more memory than there is ends the run with exit code 102.

@@ -1,5 +1,8 @@
 #!/usr/bin/env python3
-"""Runs the built program on 300 frames of 24 megapixels, and on the most frames that it takes."""
+"""Runs the built program on 300 frames of 24 megapixels, and on the most frames that it takes.
+
+It takes about 12 seconds on an optimized build, and ten times that on a development build.
+"""
 import filecmp
 import os
 import resource

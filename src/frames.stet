@@ -23,6 +23,7 @@ pub fn Frames.open(paths: [Path]) -> Frames {
   for path in paths {
     file = io.open(path)
     stat = file.stat()
+    if stat.kind is :folder { fail file.error(:is_folder) }
     if stat.kind is not :file { fail file.error(:not_file) }
     header = read_header(file, stat.size)
     if files.first() is some(first) and header.format != first.header.format {

@@ -31,14 +31,17 @@ Options is cli.Cli {
 // `*.ppm` does on a second run.
 fn refuse_overwriting(options: Options) {
   (out, map) = (options.out.path(), options.map.path())
-  if io.is_same_file(out, map) or io.is_within(out, map) {
-    fail cli.invalid("empty-square", "--out and --map are the same file")
-  }
-
+  refuse_one_output(out, map)
   for frame in options.frames {
     if io.is_same_file(frame.path(), out) or io.is_same_file(frame.path(), map) {
       fail cli.invalid("empty-square", "{frame.text()} is both a frame and an output")
     }
+  }
+}
+
+fn refuse_one_output(out: Path, map: Path) {
+  if io.is_same_file(out, map) or io.is_within(out, map) {
+    fail cli.invalid("empty-square", "--out and --map are the same file")
   }
 }
 
@@ -52,6 +55,9 @@ fn run(options: Options) {
   policy = Policy { mode: options.mode, tolerance: options.tolerance, min_agreeing }
   strip_rows = options.strip_rows else default_strip_rows(frames)
   flagged = develop(frames, policy, strip_rows, options.out.path(), options.map.path())
+
+  // Two new names may turn out to be one file, through a link or on a disk that ignores case.
+  refuse_one_output(options.out.path(), options.map.path())
 
   pixels = frames.format.width * frames.format.height
   Console.print(

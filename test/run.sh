@@ -37,6 +37,14 @@ for link in soft.ppm hard.ppm; do
   expect_text err 'both a frame and an output'
 done
 
+# The map mustn't be lost in silence when the picture's name leads to it.
+ln -s new-map.ppm dangling.ppm
+expect_exit 2 "$PROGRAM" a.ppm --out dangling.ppm --map new-map.ppm
+expect_text err 'the same file'
+
+expect_exit 1 "$PROGRAM" . --out clean.ppm --map map.ppm
+expect_text err 'folder'
+
 # A pipe can't be read in strips, and mustn't make the program wait for a writer.
 mkfifo pipe.ppm
 expect_exit 1 "$PROGRAM" pipe.ppm --out clean.ppm --map map.ppm

@@ -24,7 +24,12 @@ pub inline fn Color.with_brightness(brightness: u32, red: u16, blue: u16) -> Col
 }
 
 // So two different colors never tie in the order that the median is taken in.
-pub proof fn brightness_red_and_blue_determine_green(color: Color) {
+pub proof fn brightness_red_and_blue_determine_green(color: Color, other: Color) {
+  claim if (color.brightness(), color.red, color.blue)
+      == (other.brightness(), other.red, other.blue) {
+    color == other
+  }
+
   claim Color.with_brightness(color.brightness(), color.red, color.blue) == color
 }
 

@@ -49,6 +49,8 @@ pub fn develop(
         flagged += stacked.flagged
       }
     }
+
+    frames.refuse_changes()
   }))
 
   flagged

@@ -1,6 +1,8 @@
-// The frames on disk. A file is only open while it's being read, so the system's limit on open
-// files doesn't limit their number.
+// The frames on disk. Their files stay open if the system's limit on open files has room. The rest
+// are opened for each read, which is slower, so that limit doesn't limit the number of frames.
+import cores
 import io
+import unix
 import ./ppm
 import ./ppm { Format, Header }
 import ./strip { FrameCount, Strip }
@@ -8,7 +10,7 @@ import ./strip { FrameCount, Strip }
 // The first frame's format is every frame's.
 pub type Frames { pub readonly format: Format, pub readonly count: FrameCount, files: List<Frame> }
 
-type Frame { path: Path, stat: io.Stat, header: Header }
+type Frame { path: Path, stat: io.Stat, header: Header, kept_open: io.File? }
 
 // A file that could be read, but can't be used.
 pub data BadFrame { name: Text, reason: Text }
@@ -16,8 +18,19 @@ pub data BadFrame { name: Text, reason: Text }
 // Almost every header fits in this many bytes. Only long comments take another read.
 const first_read_bytes = 512
 
-// Reads every frame's header, so that nearly all bad frames are found before the work begins.
-pub fn Frames.open(paths: [Path]) -> Frames {
+// Room for the outputs, the standard streams and the runtime's own files.
+const other_files = 32
+
+// Returns how many frames can stay open. It leaves half of the room, since the program may have
+// been started with files open, and each core needs one for the frames that don't stay open.
+pub fn room_for_open_files() -> Size {
+  :ok(limit, _) = Process.resource_limit(:files) else return 0
+  max(limit / 2 - cores.count() - other_files, 0)
+}
+
+// Reads every frame's header, so that nearly all bad frames are found before the work begins. The
+// first `keep_open` frames stay open.
+pub fn Frames.open(paths: [Path], keep_open: Size) -> Frames {
   count = FrameCount(paths.size)
   var files = List<Frame>()
   for path in paths {
@@ -31,7 +44,8 @@ pub fn Frames.open(paths: [Path]) -> Frames {
       fail BadFrame { name: file.name, reason }
     }
 
-    files.push(Frame { path, stat, header })
+    kept_open = if files.size < keep_open { some(file) } else { none }
+    files.push(Frame { path, stat, header, kept_open })
   }
 
   Frames { format: files[0].header.format, count, files }
@@ -73,13 +87,28 @@ pub fn Frames.read_strip(self, first_row: Size, rows: Size) -> Strip {
   strip
 }
 
+// Fails if any frame isn't as it was when it was opened. Call it after the last read and before
+// anything is saved, or the strips of one picture could come from different versions of a frame.
+pub fn Frames.refuse_changes(self) {
+  for frame in @files { _ = frame.reopen() }
+}
+
+fn Frame.reopen(self) -> io.File {
+  file = io.open(@path)
+  if file.stat() != @stat { fail file.error(:changed) }
+  file
+}
+
 // Fills `bytes` from the frame's pixels, starting `offset` bytes into them.
 fn Frame.read(self, offset: Size, edit bytes: [u8]) {
-  file = io.open(@path)
-  size = file.read_at(@header.size + offset, edit bytes)
+  match @kept_open {
+    some(file) => @read_from(file, offset, edit bytes)
+    none => @read_from(@reopen(), offset, edit bytes)
+  }
+}
 
-  // Otherwise the strips of one picture could come from different versions of a frame.
-  if size < bytes.size or file.stat() != @stat { fail file.error(:changed) }
+fn Frame.read_from(self, file: io.File, offset: Size, edit bytes: [u8]) {
+  if file.read_at(@header.size + offset, edit bytes) < bytes.size { fail file.error(:changed) }
 
   if not @header.format.allows_values(bytes) {
     reason = "it has a value above its maximum of {@header.format.max_value}"

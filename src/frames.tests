@@ -1,9 +1,11 @@
 import system { FakeDisk }
+import tasks
 import ./scenes { Scene, make_scene, ppm_file }
 
 with Fs, Disk, FileInfo, FileControl = FakeDisk.new()
 
-fn open_both() -> Frames { Frames.open(["a", "b"]) }
+// Each test is run with neither, one and both of the files kept open.
+fn open_both() -> Frames { Frames.open(["a", "b"], keep_open: each(0..=2)) }
 
 test "a strip has the same rows of each frame, however long their headers are" {
   format = Format { width: 5, height: 4, max_value: each(u16(255), 4095) }
@@ -38,9 +40,33 @@ test "a value above the frame's maximum is refused" {
   expect open_both().read_strip(0, 1) fails BadFrame { name: "b", .. }
 }
 
-test "a frame that's replaced during the run is noticed" {
+fn open_two_pixels(keep_open: Size) -> Frames {
   for name in ["a", "b"] { Fs.files[name] = copy "P6 1 1 255\nrgb".bytes }
-  frames = open_both()
+  Frames.open(["a", "b"], keep_open)
+}
+
+test "a frame that's replaced during the run is noticed" {
+  frames = open_two_pixels(keep_open: each(0..=2))
+  frames.refuse_changes()
   io.save("b", each("P6 1 1 255\nRGB", "P6"))
+  expect frames.refuse_changes() fails io.Error { path: "b", reason: :changed, .. }
+}
+
+test "a frame that isn't kept open is never read from its replacement" {
+  frames = open_two_pixels(keep_open: each(0..=1))
+  io.save("b", each("P6 1 1 255\nRGB", "P6"))
+  expect frames.read_strip(0, 1) fails io.Error { path: "b", reason: :changed, .. }
+}
+
+test "a frame that's rewritten in place is noticed" {
+  frames = open_two_pixels(keep_open: each(0..=2))
+  _ = tasks.sleep(1s)
+  io.open_to_write("b").write_at(11, "RGB")
+  expect frames.refuse_changes() fails io.Error { path: "b", reason: :changed, .. }
+}
+
+test "a frame that's cut short is noticed as it's read" {
+  frames = open_two_pixels(keep_open: each(0..=2))
+  io.open_to_write("b").resize(12)
   expect frames.read_strip(0, 1) fails io.Error { path: "b", reason: :changed, .. }
 }

@@ -6,7 +6,7 @@ import cli
 import io
 import system
 import ./develop { StripRows, default_strip_rows, develop }
-import ./frames { BadFrame, Frames }
+import ./frames { BadFrame, Frames, room_for_open_files }
 import ./policy { Mode, Policy, majority }
 import ./strip { FrameCount }
 
@@ -50,7 +50,7 @@ fn run(options: Options) {
   claim never uses files except [files.read, develop]
 
   refuse_overwriting(options)
-  frames = Frames.open(options.frames.map(file => file.path()))
+  frames = Frames.open(options.frames.map(file => file.path()), room_for_open_files())
   min_agreeing = options.min_agreeing else majority(frames.count)
   policy = Policy { mode: options.mode, tolerance: options.tolerance, min_agreeing }
   strip_rows = options.strip_rows else default_strip_rows(frames)

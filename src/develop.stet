@@ -1,25 +1,46 @@
 // Works down the frames a strip at a time, on every core, and saves the picture and the map.
 import cores
-import io
 import ./frames { Frames }
+import ./output { Output }
 import ./policy { Policy, map_max_value }
 import ./ppm { Format }
-import ./stack { stack }
-import ./strip { lanes }
+import ./stack { Stacked, stack }
+import ./strip { FrameCount, Strip }
 
 pub type StripRows = Int where it >= 1
+pub type StripPixels = Size where it >= 1
 
-// The memory for one core's strip, unless the user chooses a height or a single row takes more.
+// How much of each frame a core reads at a time, unless the user chooses a height. With less, the
+// calls to read start to cost time, and more only costs memory.
+const read_bytes = 48 << 10
+
+// With thousands of frames, a strip is cut down to this much memory, but not to less than a row.
 const strip_bytes = 32 << 20
 
-// Finished strips wait to be written until their whole batch is done. With several for each core,
-// little time is lost at a batch's end.
-const strips_per_core = 4
+// Returns how many pixels of each frame make a strip. By default that needn't be whole rows.
+pub fn strip_pixels(format: Format, frames: FrameCount, rows: StripRows?) -> StripPixels {
+  if rows is some(height) { return min(height, format.height) * format.width }
 
-pub fn default_strip_rows(frames: Frames) -> StripRows {
-  format = frames.format
-  row_bytes = format.width * format.depth().pixel_bytes * frames.count.round_up(lanes)
-  max(strip_bytes / row_bytes, 1)
+  pixel_bytes = format.depth().pixel_bytes
+  affordable = max(strip_bytes / (frames * pixel_bytes), format.width)
+  min(min(read_bytes / pixel_bytes, affordable), format.width * format.height)
+}
+
+// Strips whose pixels are finished. Clearing a new one would take as long as reading into it.
+locked port Spares = Shelf { borrow, give_back }
+
+type Shelf { strips: List<Strip> = [] }
+
+fn Shelf.borrow(edit self) -> Strip? { @strips.pop() }
+fn Shelf.give_back(edit self, take strip: Strip) { @strips.push(strip) }
+
+// What has been made of the strips so far.
+type Progress { picture: Output, map: Output, flagged: Size = 0 }
+
+fn Progress.add(edit self, take stacked: Stacked) {
+  @picture.add(stacked.picture)
+  @map.add(stacked.map)
+  @flagged += stacked.flagged
 }
 
 // Returns the number of flagged pixels. Each file is replaced whole or not at all, and the map goes
@@ -27,31 +48,40 @@ pub fn default_strip_rows(frames: Frames) -> StripRows {
 pub fn develop(
   frames: Frames,
   policy: Policy,
-  strip_rows: StripRows,
-  picture: Path,
-  map: Path,
+  strip_pixels: StripPixels,
+  picture_path: Path,
+  map_path: Path,
 ) -> Size {
-  format = frames.format
-  first_rows = List.filled_by(format.height.ceil_div(strip_rows), index => index * strip_rows)
   var flagged: Size = 0
-  io.save_with(picture, add_to_picture => io.save_with(map, add_to_map => {
-    add_to_picture(format.header_text())
-    add_to_map(Format { ..format, max_value: map_max_value }.header_text())
-    for batch in first_rows.chunks(strips_per_core * cores.count()) {
-      finished = cores.map(batch, first_row => {
-        rows = min(strip_rows, format.height - first_row)
-        stack(frames.read_strip(first_row, rows), format.max_value, policy)
-      })
-
-      for stacked in finished {
-        add_to_picture(stacked.picture)
-        add_to_map(stacked.map)
-        flagged += stacked.flagged
-      }
-    }
-
+  Output.save(picture_path, (edit picture) => Output.save(map_path, (edit map) => {
+    picture.add(frames.format.header_text())
+    map.add(Format { ..frames.format, max_value: map_max_value }.header_text())
+    start = Progress { picture: picture.take(), map: map.take() }
+    var done = stack_strips(frames, policy, strip_pixels, start)
     frames.refuse_changes()
+    (picture, map, flagged) = (done.picture.take(), done.map.take(), done.flagged)
   }))
 
   flagged
+}
+
+// Each core takes the next strip as it finishes one, and the results are added in order.
+fn stack_strips(
+  frames: Frames,
+  policy: Policy,
+  strip_pixels: StripPixels,
+  take start: Progress,
+) -> Progress {
+  format = frames.format
+  pixels = format.width * format.height
+  first_pixels = List.filled_by(pixels.ceil_div(strip_pixels), index => index * strip_pixels)
+  with Spares = Shelf {} {
+    cores.fold(first_pixels, :in_order, start, first_pixel => {
+      var strip = Spares.borrow() else Strip.new(frames.count, strip_pixels, format.depth())
+      frames.read_strip(first_pixel, edit strip)
+      stacked = stack(strip, format.max_value, policy)
+      Spares.give_back(strip)
+      stacked
+    }, Progress.add)
+  }
 }

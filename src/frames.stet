@@ -74,17 +74,16 @@ fn describe(format: Format) -> Text {
   "{format.width}x{format.height} with values up to {format.max_value}"
 }
 
-// Reads the same rows of every frame.
-pub fn Frames.read_strip(self, first_row: Size, rows: Size) -> Strip {
-  require first_row + rows <= @format.height
+// Fills the strip from every frame, with as many pixels from `first_pixel` on as it has room for.
+pub fn Frames.read_strip(self, first_pixel: Size, edit strip: Strip) {
+  require first_pixel < @format.width * @format.height
+  require strip.frames == @count, strip.depth == @format.depth()
 
-  var strip = Strip.new(@count, rows * @format.width, @format.depth())
-  offset = first_row * @format.width * @format.depth().pixel_bytes
+  strip.resize(min(strip.capacity, @format.width * @format.height - first_pixel))
+  offset = first_pixel * strip.depth.pixel_bytes
   for index, frame in @files {
     strip.load(index, (edit bytes) => frame.read(offset, edit bytes))
   }
-
-  strip
 }
 
 // Fails if any frame isn't as it was when it was opened. Call it after the last read and before

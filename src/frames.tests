@@ -7,6 +7,12 @@ with Fs, Disk, FileInfo, FileControl = FakeDisk.new()
 // Each test is run with neither, one and both of the files kept open.
 fn open_both() -> Frames { Frames.open(["a", "b"], keep_open: each(0..=2)) }
 
+fn Frames.strip_at(self, first_pixel: Size, pixels: Size) -> Strip {
+  var strip = Strip.new(@count, pixels, @format.depth())
+  @read_strip(first_pixel, edit strip)
+  strip
+}
+
 test "a strip has the same rows of each frame, however long their headers are" {
   format = Format { width: 5, height: 4, max_value: each(u16(255), 4095) }
   scene = make_scene(format, 2, :noise, 1)
@@ -18,7 +24,8 @@ test "a strip has the same rows of each frame, however long their headers are" {
     frames: scene.frames.map(frame => copy frame[5..15]),
   }
 
-  expect open_both().read_strip(1, 2).bytes == middle.strip().bytes
+  expect open_both().strip_at(5, 10).bytes == middle.strip().bytes
+  expect open_both().strip_at(13, 10).pixels == 7
 }
 
 test "frames have to match in width, height and depth" {
@@ -37,7 +44,7 @@ test "a value above the frame's maximum is refused" {
     each(("P6 1 1 98\n", "bbb", "bbc"), ("P6 1 1 24930\n", "ababab", "ababac"))
   Fs.files["a"] = concat([header, at_most])
   Fs.files["b"] = concat([header, above])
-  expect open_both().read_strip(0, 1) fails BadFrame { name: "b", .. }
+  expect open_both().strip_at(0, 1) fails BadFrame { name: "b", .. }
 }
 
 fn open_two_pixels(keep_open: Size) -> Frames {
@@ -55,7 +62,7 @@ test "a frame that's replaced during the run is noticed" {
 test "a frame that isn't kept open is never read from its replacement" {
   frames = open_two_pixels(keep_open: each(0..=1))
   io.save("b", each("P6 1 1 255\nRGB", "P6"))
-  expect frames.read_strip(0, 1) fails io.Error { path: "b", reason: :changed, .. }
+  expect frames.strip_at(0, 1) fails io.Error { path: "b", reason: :changed, .. }
 }
 
 test "a frame that's rewritten in place is noticed" {
@@ -68,5 +75,5 @@ test "a frame that's rewritten in place is noticed" {
 test "a frame that's cut short is noticed as it's read" {
   frames = open_two_pixels(keep_open: each(0..=2))
   io.open_to_write("b").resize(12)
-  expect frames.read_strip(0, 1) fails io.Error { path: "b", reason: :changed, .. }
+  expect frames.strip_at(0, 1) fails io.Error { path: "b", reason: :changed, .. }
 }

@@ -5,7 +5,7 @@
 import cli
 import io
 import system
-import ./develop { StripRows, default_strip_rows, develop }
+import ./develop { StripRows, develop, strip_pixels }
 import ./frames { BadFrame, Frames, room_for_open_files }
 import ./policy { Mode, Policy, majority }
 import ./strip { FrameCount }
@@ -18,7 +18,7 @@ data Options {
   mode: Mode = :median,       // keep the median sample, or average the samples that agree with it
   tolerance: u8 = 16,         // how far a channel may be from the median's and agree, out of 255
   min_agreeing: FrameCount?,  // flag a pixel if fewer frames agree (default: more than half)
-  strip_rows: StripRows?,     // how many rows of each frame a core reads at a time (default: 32 MB)
+  strip_rows: StripRows?,     // how many rows of each frame a core reads at a time (default: 48 KB)
 } where (min_agreeing else 1) <= frames.size, "--min-agreeing is more than the number of frames"
 
 type FrameFiles = List<cli.File> where 1 <= it.size <= 65_535, "give from 1 to 65,535 frames"
@@ -53,8 +53,8 @@ fn run(options: Options) {
   frames = Frames.open(options.frames.map(file => file.path()), room_for_open_files())
   min_agreeing = options.min_agreeing else majority(frames.count)
   policy = Policy { mode: options.mode, tolerance: options.tolerance, min_agreeing }
-  strip_rows = options.strip_rows else default_strip_rows(frames)
-  flagged = develop(frames, policy, strip_rows, options.out.path(), options.map.path())
+  strip_size = strip_pixels(frames.format, frames.count, options.strip_rows)
+  flagged = develop(frames, policy, strip_size, options.out.path(), options.map.path())
 
   // Two new names may turn out to be one file, through a link or on a disk that ignores case.
   refuse_one_output(options.out.path(), options.map.path())

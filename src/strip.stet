@@ -1,4 +1,4 @@
-// The same few rows of every frame, as they're stored in the files.
+// The same run of pixels from every frame, as they're stored in the files.
 import ./ppm { Depth }
 
 // The hot loops work on this many 16-bit values at once: frames, in groups, or pixels, in a tile.
@@ -9,11 +9,13 @@ pub type FrameCount = Int where 1 <= it <= 65_535
 
 const cache_line = 64
 
-// Frame f's rows begin at `bytes[f * stride]`. Zeros pad each frame's rows to whole tiles, and the
-// frames to whole groups, so that the hot loops need no code for what's left over.
+// Frame f's pixels begin at `bytes[f * stride]`. Each frame's are padded to whole tiles, and the
+// frames to whole groups, so that the hot loops need no code for what's left over. The padding may
+// hold anything.
 pub type Strip {
   pub readonly frames: FrameCount,
   pub readonly pixels: Size,
+  pub readonly capacity: Size,
   pub readonly depth: Depth,
   pub readonly stride: Size,
   pub readonly bytes: List<u8>,
@@ -25,10 +27,17 @@ pub fn Strip.new(frames: FrameCount, pixels: Size, depth: Depth) -> Strip {
   // two, they would all compete for the same few places in it.
   lines = (pixels.round_up(lanes) * depth.pixel_bytes).ceil_div(cache_line) | 1
   stride = lines * cache_line
-  Strip { frames, pixels, depth, stride, bytes: List.filled(frames.round_up(lanes) * stride, 0) }
+  bytes = List.filled(frames.round_up(lanes) * stride, u8(0))
+  Strip { frames, pixels, capacity: pixels, depth, stride, bytes }
 }
 
-// Lets `fill` write one frame's rows.
+pub fn Strip.resize(edit self, pixels: Size) {
+  require pixels <= @capacity
+
+  @pixels = pixels
+}
+
+// Lets `fill` write one frame's pixels.
 pub fn Strip.load<E>(edit self, frame: Size, fill: fn(edit [u8]) fails E) fails E {
   require frame < @frames
 

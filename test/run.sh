@@ -26,6 +26,13 @@ expect_text out 'flagged 1 of 2 pixels'
 printf 'P6\n2 1\n255\naaaPPP' | cmp - clean.ppm
 printf 'P6\n2 1\n255\nUUU\377\0\0' | cmp - map.ppm
 
+# An output that isn't wanted can be thrown away, but no other device can be one.
+expect_exit 0 "$PROGRAM" a.ppm b.ppm c.ppm --out alone.ppm --map /dev/null
+cmp alone.ppm clean.ppm
+expect_exit 0 "$PROGRAM" a.ppm b.ppm c.ppm --out /dev/null --map alone.ppm
+cmp alone.ppm map.ppm
+expect_exit 1 "$PROGRAM" a.ppm --out clean.ppm --map /dev/zero
+
 expect_exit 1 "$PROGRAM" missing.ppm --out clean.ppm --map map.ppm
 expect_text err 'no such file or folder'
 

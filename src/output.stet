@@ -1,0 +1,31 @@
+// A file that's being saved, which any core can add to.
+import file_changes
+import file_changes { Writer }
+import io
+
+// /dev/null has no Writer.
+pub type Output { writer: Writer? }
+
+// Saves what `fill` adds, as `io.save_with` does: the file is replaced whole or not at all.
+pub fn Output.save<E>(path: Path, fill: fn(edit Output) fails E | io.Error) fails E | io.Error {
+  // `save_with` accepts /dev/null, and refuses every other device before it calls its function.
+  if io.stat(path)?.kind is some(:char_device) {
+    return io.save_with(path, _ => {
+      var output = Output { writer: none }
+      fill(edit output)
+    })
+  }
+
+  file_changes.save_by_writer(path, (edit writer) => {
+    var output = Output { writer: writer.take() }
+    fill(edit output)
+    writer = output.writer.take() else panic("an output was taken and not put back")
+  })
+}
+
+// Moves the output out of `fill`'s parameter. It has to be put back before `fill` returns.
+pub fn Output.take(edit self) -> Output { Output { writer: @writer.take() } }
+
+pub fn Output.add(edit self, bytes: [u8]) {
+  if edit @writer is some(writer) { writer.add(bytes) }
+}

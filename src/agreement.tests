@@ -1,15 +1,30 @@
+import ./color { Color }
 import ./model { plain_agreeing, plain_mean, plain_median }
+import ./planes { lanes }
 import ./ppm { Format }
 import ./scenes { Scene, Shoot, rgb }
-import ./tile { Tile }
+import ./tile { Tile, color_at }
 
 // The number of samples that agree at the scene's first pixel, and their mean.
 fn survey(scene: Scene, tolerance: u16) -> (Int, Color) {
-  var tile = Tile.new(scene.frames.size)
+  match scene.format.depth() {
+    :one_byte => survey_at<8>(scene, tolerance)
+    :two_bytes => survey_at<16>(scene, tolerance)
+  }
+}
+
+fn survey_at<bits>(scene: Scene, tolerance: u16) -> (Int, Color) {
+  var tile = Tile.new<bits>(scene.frames.size)
   tile.load(scene.strip(), 0)
+  samples = tile.samples(0)
   median = plain_median(scene.samples(0))
-  agreeing = count(tile.samples(0), tile.padding, median, tolerance)
-  (agreeing, mean(tile.samples(0), tile.padding, median, tolerance, agreeing))
+  chosen = [[u32(median.red); lanes], [u32(median.green); lanes], [u32(median.blue); lanes]]
+  var agreeing = copy samples.everyone
+  counts = poll(samples, chosen, tolerance, edit agreeing)
+
+  // The other lanes have other pixels, and each needs a sample to average.
+  for k in 1..lanes { agreeing[0][k] = 1 }
+  (counts[0], color_at(mean(samples, agreeing), 0))
 }
 
 fn one_pixel(samples: [Color]) -> Scene {

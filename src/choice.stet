@@ -1,47 +1,66 @@
-// Chooses the sample that stands for each pixel of a tile.
+// Chooses the sample that stands for each pixel of a batch.
 //
 // That's the median, with one exception. At about one busy pixel in a hundred, the brightness of
 // somebody's coat falls in the very middle of the pavement's noise, and would leave a colored
 // speck. So if most frames disagree with the median, a sample that's just as bright may stand in.
-import ./agreement
+import cpu/simd512
+import ./agreement { poll }
 import ./color { Color }
 import ./median { Selector }
+import ./planes { Plane, Row, group_frames, lanes, zeros }
 import ./policy { majority }
-import ./ppm { Depth }
-import ./strip { FrameCount, lanes }
-import ./tile { Tile }
+import ./strip { FrameCount }
+import ./tile { Colors, Samples, color_at }
 
 // A sample, and the number of frames that agree with it.
-pub data Choice { color: Color, agreeing: FrameCount }
+data Choice { color: Color, agreeing: FrameCount }
 
-// `one_level` is a 255th of full brightness. It and `tolerance` are in the frames' units.
-pub simd fn choose(
-  tile: Tile,
-  edit selector: Selector,
-  depth: Depth,
+// The same for each pixel of a batch.
+pub data Choices { colors: Colors, agreeing: Row }
+
+pub type Chooser<bits> {
   tolerance: u16,
-  one_level: u16,
-) -> [Choice; lanes] {
-  medians = selector.medians(tile, depth)
-  var choices = [Choice { color: medians[0], agreeing: 1 }; lanes]
-  for pixel in 0..lanes {
-    choices[pixel] = poll(tile, pixel, medians[pixel], tolerance)
-  }
-
-  if not choices.any(choice => choice.is_doubtful(tile.frames)) { return choices }
-
-  window = min(one_level, tolerance)
-  stand_ins = selector.stand_ins(tile, depth, medians, window)
-  for pixel in 0..lanes {
-    stand_in = poll(tile, pixel, stand_ins[pixel], tolerance)
-    choices[pixel] = better(choices[pixel], stand_in, tile.frames, window)
-  }
-
-  choices
+  // How far a stand-in's brightness may be from the median's.
+  window: u16,
+  selector: Selector<bits>,
+  // The samples that agree with the latest choices.
+  pub readonly agreeing: List<Plane>,
 }
 
-inline fn poll(tile: Tile, pixel: Size, color: Color, tolerance: u16) -> Choice {
-  Choice { color, agreeing: agreement.count(tile.samples(pixel), tile.padding, color, tolerance) }
+// `one_level` is a 255th of full brightness. It and `tolerance` are in the frames' units.
+pub fn Chooser.new<bits>(frames: FrameCount, tolerance: u16, one_level: u16) -> Chooser<bits> {
+  Chooser {
+    tolerance,
+    window: min(one_level, tolerance),
+    selector: Selector.new<bits>(frames),
+    agreeing: List.filled(frames.ceil_div(group_frames), zeros),
+  }
+}
+
+pub simd fn Chooser.choose<bits>(edit self, samples: Samples<bits>) -> Choices {
+  simd512.enable()
+  medians = @poll(samples, @selector.medians(samples))
+  var fewest = medians.agreeing[0]
+  for k in 0..lanes { fewest = min(fewest, medians.agreeing[k]) }
+  if fewest >= majority(samples.frames) { return medians }
+
+  stand_ins = @poll(samples, @selector.stand_ins(samples, @window))
+  var colors = [zeros; 3]
+  for k in 0..lanes {
+    Choice { color, .. } = better(medians.at(k), stand_ins.at(k), samples.frames, @window)
+    (colors[0][k], colors[1][k], colors[2][k]) = (color.red, color.green, color.blue)
+  }
+
+  @poll(samples, colors)
+}
+
+inline fn Chooser.poll<bits>(edit self, samples: Samples<bits>, colors: Colors) -> Choices {
+  Choices { colors, agreeing: poll(samples, colors, @tolerance, edit @agreeing) }
+}
+
+// A color that's one of the samples agrees with itself, so its count is at least 1.
+inline fn Choices.at(self, lane: Size) -> Choice {
+  Choice { color: color_at(@colors, lane), agreeing: @agreeing[lane] }
 }
 
 fn Choice.is_doubtful(self, frames: FrameCount) -> Bool { @agreeing < majority(frames) }
@@ -52,7 +71,7 @@ fn better(median: Choice, stand_in: Choice, frames: FrameCount, window: u16) -> 
   claim result == median or result == stand_in
   claim result.agreeing >= median.agreeing
 
-  // So `choose` can skip a tile with no doubts, and a pixel never depends on its neighbors.
+  // So `choose` can skip a batch with no doubts, and a pixel never depends on its neighbors.
   claim if 2 * median.agreeing > frames { result == median }
 
   is_better = median.is_doubtful(frames)

@@ -17,10 +17,9 @@ pub inline fn Color.brightness(self) -> u32 {
   red_weight * u32(@red) + green_weight * u32(@green) + blue_weight * u32(@blue)
 }
 
-// Returns the one color that has this brightness, red and blue. There has to be one.
-pub inline fn Color.with_brightness(brightness: u32, red: u16, blue: u16) -> Color {
-  weighted_green = Int(brightness) - red_weight * Int(red) - blue_weight * Int(blue)
-  Color { red, green: u16(weighted_green / green_weight), blue }
+// Returns the green of the one color that has this brightness, red and blue. There has to be one.
+pub inline fn green_for(brightness: u32, red: u32, blue: u32) -> u32 {
+  (brightness - red_weight * red - blue_weight * blue) / green_weight
 }
 
 // So two different colors never tie in the order that the median is taken in.
@@ -30,7 +29,7 @@ pub proof fn brightness_red_and_blue_determine_green(color: Color, other: Color)
     color == other
   }
 
-  claim Color.with_brightness(color.brightness(), color.red, color.blue) == color
+  claim green_for(color.brightness(), color.red, color.blue) == color.green
 }
 
 // The largest difference in any channel.

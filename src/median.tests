@@ -1,14 +1,24 @@
+import ./color { Color }
 import ./model { plain_median }
 import ./ppm { Format }
 import ./scenes { Scene, Shoot, rgb }
+import ./tile { Tile, batches, color_at }
 
 fn scene_medians(scene: Scene) -> List<Color> {
+  match scene.format.depth() {
+    :one_byte => medians_at<8>(scene)
+    :two_bytes => medians_at<16>(scene)
+  }
+}
+
+fn medians_at<bits>(scene: Scene) -> List<Color> {
   strip = scene.strip()
-  var tile = Tile.new(strip.frames), medians = List<Color>()
-  var selector = Selector.new(tile)
-  for first_pixel in 0..strip.pixels by 16 {
+  var tile = Tile.new<bits>(strip.frames), selector = Selector.new<bits>(strip.frames)
+  var medians = List<Color>()
+  for first_pixel in 0..strip.pixels by lanes * batches(bits) {
     tile.load(strip, first_pixel)
-    medians.extend(selector.medians(tile, strip.depth))
+    found = List.filled_by(batches(bits), batch => selector.medians(tile.samples(batch)))
+    for k in 0..lanes { medians.extend(found.map(colors => color_at(colors, k))) }
   }
 
   medians.truncate(strip.pixels)

@@ -23,7 +23,7 @@ pub table Camera | max_value: u16 {
 
 // What a test generates to get a scene. The sizes reach past two groups and two tiles.
 pub data Shoot { camera: Camera, palette: Palette, frames: Few, width: Few, height: Low, seed: u32 }
-pub type Few = Int where 1 <= it <= 35
+pub type Few = Int where 1 <= it <= 70
 pub type Low = Int where 1 <= it <= 3
 
 pub fn Shoot.scene(self) -> Scene {

@@ -1,16 +1,19 @@
 // The same run of pixels from every frame, as they're stored in the files.
 import ./ppm { Depth }
 
-// The hot loops work on this many 16-bit values at once: frames, in groups, or pixels, in a tile.
-pub const lanes = 16
+// A tile has this much of each frame, which is three vectors and a whole number of pixels.
+pub const tile_bytes = 192
 
-// Samples are counted in 16 bits, and 65,535 of the brightest still add up to less than 2^32.
+// A tile is read from a block of this many frames at a time.
+pub const block_frames = 8
+
+// Samples are added up in 32 bits, and 65,535 of the brightest still make less than 2^32.
 pub type FrameCount = Int where 1 <= it <= 65_535
 
 const cache_line = 64
 
 // Frame f's pixels begin at `bytes[f * stride]`. Each frame's are padded to whole tiles, and the
-// frames to whole groups, so that the hot loops need no code for what's left over. The padding may
+// frames to whole blocks, so that the hot loops need no code for what's left over. The padding may
 // hold anything.
 pub type Strip {
   pub readonly frames: FrameCount,
@@ -25,9 +28,9 @@ pub type Strip {
 pub fn Strip.new(frames: FrameCount, pixels: Size, depth: Depth) -> Strip {
   // An odd number of cache lines spreads one pixel's samples over the whole cache. With a power of
   // two, they would all compete for the same few places in it.
-  lines = (pixels.round_up(lanes) * depth.pixel_bytes).ceil_div(cache_line) | 1
+  lines = ((pixels * depth.pixel_bytes).round_up(tile_bytes) / cache_line) | 1
   stride = lines * cache_line
-  bytes = List.filled(frames.round_up(lanes) * stride, u8(0))
+  bytes = List.filled(frames.round_up(block_frames) * stride, u8(0))
   Strip { frames, pixels, capacity: pixels, depth, stride, bytes }
 }
 

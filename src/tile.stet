@@ -1,94 +1,150 @@
 // Transposes a few pixels of a strip, from frame-by-frame order into pixel-by-pixel order.
+//
+// In the strip, a word has 32 neighboring bits of one frame. In the tile, it has one bit of one
+// pixel's samples in 32 frames. Each lane of a vector transposes its own square of 32 by 32 bits:
+// frame f's word is rotated left by f, each bit then moves to another word without changing its
+// place, and word b is rotated back by b. Moving the bits takes five rounds of blends.
+import cpu/simd512
 import ./color { Color }
-import ./ppm { Depth }
-import ./strip { FrameCount, Strip, lanes }
+import ./planes { Plane, Row, Values, group_frames, lanes, row_of, zeros }
+import ./strip { FrameCount, Strip, block_frames, tile_bytes }
 
-// One vector: a value for each frame of a group, or for each pixel of a tile.
-pub type Row = [u16; lanes]
+// A tile has three rows of each frame, which makes three words for each lane.
+const thirds = 3
+const blocks_in_group = group_frames / block_frames
 
-// Adds up a count of samples from each lane. That can't pass the number of frames, so it fits.
-pub inline fn total(counts: Row) -> u16 {
-  var sum: u16 = 0
-  for k in 0..lanes { sum +%= counts[k] }
-  sum
+// How many frames ahead the strip is fetched. The processor can't follow hundreds of streams.
+const prefetch_frames = 16
+
+// All the samples of 64 neighboring pixels, or of 32 if a channel has 16 bits. They're worked on in
+// batches, each of which has one of every lane's 4 or 2 pixels. `values` has the first batch's reds
+// from every frame, then its greens and its blues, and then the next batch's.
+pub type Tile<bits> {
+  frames: FrameCount,
+  values: List<Values<bits>>,
+  // The set of all the frames, which leaves out the padding in the last group.
+  everyone: List<Plane>,
+  // A group that's partly transposed, with a plane for each of its blocks, thirds and bits.
+  halfway: List<[[Plane; 8]; thirds]>,
 }
 
-// How far ahead of the tile each frame is fetched, in bytes. The processor can't follow hundreds of
-// streams by itself.
-const prefetch_distance = 128
+// The samples of one batch of pixels.
+pub data Samples<bits> { frames: FrameCount, everyone: [Plane], values: [Values<bits>] }
 
-// All the samples of 16 neighboring pixels, which is few enough to stay in the nearest cache.
-// `rows` has the first pixel's reds from every frame, then its greens and its blues, and then the
-// next pixel's. Each of those runs is `groups` rows long.
-pub type Tile {
-  pub readonly frames: FrameCount,
-  pub readonly groups: u16,
-  rows: List<Row>,
-  // Has 0xffff in each lane of a run that's past the last frame, and 0 in the others.
-  pub readonly padding: List<Row>,
+// A color for each of a batch's pixels, as a row each of red, green and blue.
+pub type Colors = [Row; 3]
+
+pub inline fn color_at(colors: Colors, lane: Size) -> Color {
+  Color { red: u16(colors[0][lane]), green: u16(colors[1][lane]), blue: u16(colors[2][lane]) }
 }
 
-// One pixel's samples.
-pub data Samples { reds: [Row], greens: [Row], blues: [Row] }
-
-pub inline fn Samples.at(self, group: Size, lane: Size) -> Color {
-  Color { red: @reds[group][lane], green: @greens[group][lane], blue: @blues[group][lane] }
+pub inline fn Samples.channel<bits>(self, channel: Size) -> [Values<bits>] {
+  @values[channel * @everyone.size..][..@everyone.size]
 }
 
-pub fn Tile.new(frames: FrameCount) -> Tile {
-  groups = u16(frames.ceil_div(lanes))
-  var padding = List.filled(groups, [u16(0); lanes])
-  for frame in frames..Int(groups) * lanes { padding[frame / lanes][frame % lanes] = 0xffff }
-  Tile { frames, groups, rows: List.filled(3 * lanes * Int(groups), [0; lanes]), padding }
-}
+// The pixel in lane k of batch b is the tile's pixel `k * batches(bits) + b`.
+pub inline fn batches(bits: Size) -> Size { 32 / bits }
 
-pub inline fn Tile.samples(self, pixel: Size) -> Samples {
-  groups = Int(@groups)
-  rows = @rows[3 * pixel * groups..][..3 * groups]
-  Samples { reds: rows[..groups], greens: rows[groups..2 * groups], blues: rows[2 * groups..] }
-}
-
-// Fills the tile with the strip's pixels from `first_pixel` on.
-pub simd fn Tile.load(edit self, strip: Strip, first_pixel: Size) {
-  require strip.frames == @frames, first_pixel < strip.pixels, first_pixel % lanes == 0
-
-  // Each depth gets its own copy of the loops, with the choice folded away.
-  match strip.depth {
-    :one_byte => @transpose(strip, first_pixel, :one_byte)
-    :two_bytes => @transpose(strip, first_pixel, :two_bytes)
+pub fn Tile.new<bits>(frames: FrameCount) -> Tile<bits> {
+  groups = frames.ceil_div(group_frames)
+  Tile {
+    frames,
+    values: List.filled(3 * batches(bits) * groups, [zeros; bits]),
+    everyone: List.filled_by(groups, group => {
+      [u32((1 << min(frames - group * group_frames, group_frames)) - 1); lanes]
+    }),
+    halfway: List.filled(blocks_in_group, [[zeros; 8]; thirds]),
   }
 }
 
-// A tile has 48 values from each frame, so a group of frames makes three squares of 16 by 16.
-inline fn Tile.transpose(edit self, strip: Strip, first_pixel: Size, depth: Depth) {
-  groups = Int(@groups)
+pub inline fn Tile.samples<bits>(self, batch: Size) -> Samples<bits> {
+  size = 3 * @everyone.size
+  Samples { frames: @frames, everyone: @everyone, values: @values[batch * size..][..size] }
+}
+
+// Fills the tile with the strip's pixels from `first_pixel` on.
+pub simd fn Tile.load<bits>(edit self, strip: Strip, first_pixel: Size) {
+  require strip.frames == @frames, 8 * strip.depth.channel_bytes == bits
+  require first_pixel < strip.pixels, first_pixel % (lanes * batches(bits)) == 0
+
+  simd512.enable()
+  (groups, stride) = (@everyone.size, strip.stride)
+  bytes = strip.bytes[first_pixel * strip.depth.pixel_bytes..]
+  edit halfway = @halfway[..blocks_in_group]
   for group in 0..groups {
-    start = group * lanes * strip.stride + first_pixel * depth.pixel_bytes
-    for frame in 0..lanes {
-      strip.bytes.prefetch(start + frame * strip.stride + prefetch_distance)
+    for block in 0..blocks_in_group {
+      first_frame = group * group_frames + block * block_frames
+      if first_frame >= strip.frames { break }
+      transpose_bits(bytes[first_frame * stride..], stride, block, edit halfway[block])
     }
 
-    for third in 0..3 {
-      corner = start + third * lanes * depth.channel_bytes
-      square = read_square(strip.bytes[corner..], strip.stride, depth)
-      for column in 0..lanes {
-        var row = [u16(0); lanes]
-        for frame in 0..lanes { row[frame] = square[frame][column] }
-        @rows[(third * lanes + column) * groups + group] = row
+    for bit in 0..8 {
+      planes = transpose_bytes(halfway, bit)
+      for column in 0..4 * thirds {
+        // A value of two bytes has its high byte first.
+        place = if bits == 16 and column % 2 == 0 { bit + 8 } else { bit }
+        @values[column / (bits / 8) * groups + group][place] = gather(planes, column)
       }
     }
   }
 }
 
-// Reads 16 values from each of 16 frames, which are `stride` bytes apart.
-inline fn read_square(bytes: [u8], stride: Size, depth: Depth) -> [Row; lanes] {
-  var square = [[u16(0); lanes]; lanes]
-  for frame in 0..lanes {
-    values = bytes[frame * stride..][..lanes * depth.channel_bytes]
-    for k in 0..lanes {
-      square[frame][k] = if depth is :one_byte { values[k] } else { values.load_be16(2 * k) }
+// The first three rounds sort a block's bits by their place in a byte.
+inline fn transpose_bits(
+  bytes: [u8],
+  stride: Size,
+  block: Size,
+  edit halfway: [[Plane; 8]; thirds],
+) {
+  require bytes.size >= (block_frames - 1) * stride + tile_bytes
+
+  for third in 0..thirds {
+    var rows = [zeros; 8]
+    for frame in 0..block_frames {
+      at = frame * stride + 64 * third
+      bytes.prefetch(at + prefetch_frames * stride)
+      turn = block * block_frames + frame
+      rows[(8 - frame) % 8] = row_of(k => bytes.load_le32(at + 4 * k).rotate_left(turn))
+    }
+
+    halfway[third] = blend(blend(blend(rows, 1, 0xaaaa_aaaa), 2, 0xcccc_cccc), 4, 0xf0f0_f0f0)
+  }
+}
+
+// The last two bring the blocks together. Returns this bit's plane for each third of the tile, and
+// each byte of a word.
+inline fn transpose_bytes(halfway: [[[Plane; 8]; thirds]], bit: Size) -> [[Plane; 4]; thirds] {
+  require halfway.size == blocks_in_group, bit < 8
+
+  var planes = [[zeros; 4]; thirds]
+  for third in 0..thirds {
+    var rows = [zeros; 4]
+    for block in 0..blocks_in_group { rows[(4 - block) % 4] = halfway[block][third][bit] }
+    paired = blend(rows, 1, u32(0xff00_ff00).rotate_left(bit))
+    moved = blend(paired, 2, u32(0xffff_0000).rotate_left(bit))
+    for byte in 0..4 {
+      planes[third][byte] = row_of(k => moved[byte][k].rotate_right(8 * byte + bit))
     }
   }
 
-  square
+  planes
+}
+
+// Moves the bits that `mask` has to the row that's `distance` further on, around the end.
+inline fn blend<n>(rows: [Row; n], distance: Size, mask: u32) -> [Row; n] {
+  var blended = [zeros; n]
+  for i in 0..n {
+    blended[i] = row_of(k => (rows[(i + n - distance) % n][k] & mask) | (rows[i][k] & ~mask))
+  }
+
+  blended
+}
+
+// Gives each lane three words in a row, which are 12 bytes of whole pixels. Returns the plane for
+// one of those bytes, so all of its lanes have the same channel.
+inline fn gather(planes: [[Plane; 4]; thirds], column: Size) -> Plane {
+  row_of(k => {
+    word = thirds * k + column / 4
+    planes[word / lanes][column % 4][word % lanes]
+  })
 }

@@ -1,19 +1,34 @@
-import ./scenes { Shoot }
+import ./scenes { Scene, Shoot, rgb }
+import ./sliced { members, value_at }
 
-test "each pixel's samples lie together, in the frames' order" (shoot: Shoot) {
-  scene = shoot.scene()
+fn check_tiles<bits>(scene: Scene) {
   strip = scene.strip()
-  var tile = Tile.new(strip.frames)
+  var tile = Tile.new<bits>(strip.frames)
   for pixel in 0..strip.pixels {
-    if pixel % 16 == 0 { tile.load(strip, pixel) }
-    samples = tile.samples(pixel % 16)
-    found = List.filled_by(strip.frames, frame => samples.at(frame / 16, frame % 16))
+    if pixel % (lanes * batches(bits)) == 0 { tile.load(strip, pixel) }
+    (samples, lane) = (tile.samples(pixel % batches(bits)), pixel / batches(bits) % lanes)
+    found = List.filled_by(
+      strip.frames,
+      frame => rgb(
+        value_at(samples.channel(0), frame, lane),
+        value_at(samples.channel(1), frame, lane),
+        value_at(samples.channel(2), frame, lane),
+      ),
+    )
+
     expect found == scene.samples(pixel)
   }
 }
 
-test "only the lanes past the last frame are padding" {
-  frames = each(1, 15, 16, 17, 32)
-  marks = Tile.new(frames).padding.flat_map(row => copy row[..])
-  expect marks == List.filled_by(frames.round_up(16), k => u16(if k < frames { 0 } else { 0xffff }))
+test "each pixel's samples lie together, in the frames' order" (shoot: Shoot) {
+  scene = shoot.scene()
+  match scene.format.depth() {
+    :one_byte => check_tiles<8>(scene)
+    :two_bytes => check_tiles<16>(scene)
+  }
+}
+
+test "only the bits past the last frame are padding" {
+  frames = each(1, 15, 16, 17, 31, 32, 33, 64)
+  expect members(Tile.new<8>(frames).everyone, each(0, 15)) == List.filled_by(frames, k => k)
 }

@@ -2,6 +2,7 @@
 // depends on a sample. A sample agrees if each of its channels is within a tolerance of the
 // chosen one's, so a red coat is told apart from pavement that's just as bright.
 import cpu/simd512
+import hint
 import ./planes { Plane, Row, count, keep_near, row_of, sum, zeros }
 import ./tile { Colors, Samples }
 
@@ -23,6 +24,7 @@ pub simd fn poll<bits>(
 
 // Returns the mean of the samples in a set, which needs one for every pixel. A half is rounded up.
 pub simd fn mean<bits>(samples: Samples<bits>, agreeing: [Plane]) -> Colors {
+  hint.no_inline()
   simd512.enable()
   counts = count(agreeing)
   var means = [zeros; 3]

@@ -5,6 +5,7 @@
 // frame f's word is rotated left by f, each bit then moves to another word without changing its
 // place, and word b is rotated back by b. Moving the bits takes five rounds of blends.
 import cpu/simd512
+import hint
 import ./color { Color }
 import ./planes { Plane, Row, Values, group_frames, lanes, row_of, zeros }
 import ./strip { FrameCount, Strip, block_frames, tile_bytes }
@@ -67,6 +68,7 @@ pub simd fn Tile.load<bits>(edit self, strip: Strip, first_pixel: Size) {
   require strip.frames == @frames, 8 * strip.depth.channel_bytes == bits
   require first_pixel < strip.pixels, first_pixel % (lanes * batches(bits)) == 0
 
+  hint.no_inline()
   simd512.enable()
   (groups, stride) = (@everyone.size, strip.stride)
   bytes = strip.bytes[first_pixel * strip.depth.pixel_bytes..]
@@ -107,7 +109,9 @@ inline fn transpose_bits(
       rows[(8 - frame) % 8] = row_of(k => bytes.load_le32(at + 4 * k).rotate_left(turn))
     }
 
-    halfway[third] = blend(blend(blend(rows, 1, 0xaaaa_aaaa), 2, 0xcccc_cccc), 4, 0xf0f0_f0f0)
+    // Stored all at once, the planes would take a trip through the stack.
+    moved = blend(blend(blend(rows, 1, 0xaaaa_aaaa), 2, 0xcccc_cccc), 4, 0xf0f0_f0f0)
+    for bit in 0..8 { halfway[third][bit] = moved[bit] }
   }
 }
 

@@ -1,8 +1,8 @@
 // Counts and averages the samples that agree with a pixel's chosen one, again with no branch that
 // depends on a sample. A sample agrees if each of its channels is within a tolerance of the
 // chosen one's, so a red coat is told apart from pavement that's just as bright.
-import cpu/simd512
 import hint
+import cpu/simd512
 import ./planes { Plane, Row, count, keep_near, row_of, sum, zeros }
 import ./tile { Colors, Samples }
 

@@ -1,6 +1,6 @@
 // Works out `Color.brightness` on bit planes, with seven adders and no multiplication.
-import cpu/simd512
 import hint
+import cpu/simd512
 import ./color { blue_weight, green_weight, red_weight }
 import ./planes { Plane, Values, most_of, row_of, zeros }
 

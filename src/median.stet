@@ -6,7 +6,7 @@ import cpu/simd512
 import ./brightness { weigh }
 import ./color { green_for }
 import ./planes { Plane, Row, Values, count, group_frames, keep_near, lanes, row_of, zeros }
-import ./selection { select }
+import ./selection { break_tie, select }
 import ./strip { FrameCount }
 import ./tile { Colors, Samples }
 
@@ -33,8 +33,8 @@ pub simd fn Selector.medians<bits>(edit self, samples: Samples<bits>) -> Colors 
   @candidates.copy_from(samples.everyone)
   var ranks = [u32((samples.frames - 1) / 2); lanes]
   brightness = select(@brightness, edit @candidates, edit ranks)
-  red = select(samples.channel(0), edit @candidates, edit ranks)
-  blue = select(samples.channel(2), edit @candidates, edit ranks)
+  red = break_tie(samples.channel(0), edit @candidates, edit ranks)
+  blue = break_tie(samples.channel(2), edit @candidates, edit ranks)
   @median_brightness = brightness
   [red, row_of(k => green_for(brightness[k], red[k], blue[k])), blue]
 }

@@ -3,8 +3,8 @@
 // The samples are kept as bit planes. A plane has a word for each pixel, and that word has the same
 // bit of the pixel's sample in each of a group of frames. So one logical operation takes a step of
 // a comparison or a sum for 512 samples, and no branch depends on any of them.
-import cpu/simd512
 import hint
+import cpu/simd512
 
 // The pixels that are worked on side by side, one in each lane of a vector.
 pub const lanes = 16

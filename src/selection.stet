@@ -37,6 +37,41 @@ pub simd fn select<bits>(values: [Values<bits>], edit candidates: [Plane], edit 
   found
 }
 
+// Does what `select` does, for candidates that are few and nearly always have the same value.
+// Reading that value takes a quarter of the time, so it selects only if some pixel of the batch
+// needs it.
+pub simd fn break_tie<bits>(
+  values: [Values<bits>],
+  edit candidates: [Plane],
+  edit ranks: Row,
+) -> Row {
+  require candidates.size == values.size
+
+  simd512.enable()
+  var found = zeros, conflicts = zeros
+
+  // Eight planes at a time fit in the registers.
+  for low in 0..bits by 8 {
+    var with_one = [zeros; 8], with_zero = [zeros; 8]
+    for group in 0..values.size {
+      set = candidates[group]
+      for bit in 0..8 {
+        plane = values[group][low + bit]
+        with_one[bit] = row_of(k => with_one[bit][k] | (set[k] & plane[k]))
+        with_zero[bit] = row_of(k => with_zero[bit][k] | (set[k] & ~plane[k]))
+      }
+    }
+
+    for bit in 0..8 {
+      mark = u32(1) << (low + bit)
+      found = row_of(k => if with_one[bit][k] != 0 { found[k] | mark } else { found[k] })
+      conflicts = row_of(k => conflicts[k] | min(with_one[bit][k], with_zero[bit][k]))
+    }
+  }
+
+  if conflicts == zeros { found } else { select(values, edit candidates, edit ranks) }
+}
+
 // Adds the next bit to `found`, and returns the plane that samples with that bit have.
 inline fn decide(with_zero: Row, bit: Size, edit ranks: Row, edit found: Row) -> Plane {
   wanted = row_of(k => all_or_none(ranks[k] >= with_zero[k]))

@@ -4,8 +4,8 @@
 // pixel's samples in 32 frames. Each lane of a vector transposes its own square of 32 by 32 bits:
 // frame f's word is rotated left by f, each bit then moves to another word without changing its
 // place, and word b is rotated back by b. Moving the bits takes five rounds of blends.
-import cpu/simd512
 import hint
+import cpu/simd512
 import ./color { Color }
 import ./planes { Plane, Row, Values, group_frames, lanes, row_of, zeros }
 import ./strip { FrameCount, Strip, block_frames, tile_bytes }

@@ -27,11 +27,22 @@ pub simd fn mean<bits>(samples: Samples<bits>, agreeing: [Plane]) -> Colors {
   hint.no_inline()
   simd512.enable()
   counts = count(agreeing)
-  var means = [zeros; 3]
+  var sums = [zeros; 3], means = [zeros; 3]
+  for channel in 0..3 { sums[channel] = sum(samples.channel(channel), agreeing) }
+
+  // Divisions take a while, and overlap if they come together.
   for channel in 0..3 {
-    sums = sum(samples.channel(channel), agreeing)
-    means[channel] = row_of(k => (sums[k] + counts[k] / 2) / counts[k])
+    means[channel] = row_of(k => divide(sums[channel][k] + counts[k] / 2, counts[k]))
   }
 
   means
+}
+
+// Vectors can divide an i32 but not a u32, so this divides half of the sum, and then what's left.
+inline fn divide(sum: u32, count: u32) -> u32 {
+  require 1 <= count <= 65_535
+  claim result == sum / count
+
+  nearly = 2 * u32(i32(sum / 2) / i32(count))
+  nearly + u32(Int(sum - nearly * count >= count))
 }

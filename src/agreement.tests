@@ -54,3 +54,9 @@ test "padding doesn't count as black samples" {
 test "a half is rounded up" {
   expect survey(one_pixel([rgb(0, 0, 0), rgb(1, 2, 3)]), 3) == (2, rgb(1, 1, 2))
 }
+
+test "the division is exact for any sum" (sum: u32, count: u16) {
+  divisor = max(u32(count), 1)
+  expect divide(sum, divisor) == sum / divisor
+  expect divide(0xffff_ffff, divisor) == 0xffff_ffff / divisor
+}

@@ -57,10 +57,10 @@ pub simd fn keep_near<bits>(values: [Values<bits>], center: Row, reach: u32, edi
   largest = (u32(1) << bits) - 1
   low = row_of(k => center[k].saturating_sub(reach))
   high = row_of(k => min(center[k].saturating_add(reach), largest))
-  var lows = [zeros; bits], highs = [zeros; bits]
+  var lows = [zeros; bits], not_highs = [zeros; bits]
   for bit in 0..bits {
     lows[bit] = row_of(k => all_or_none(low[k] & (u32(1) << bit) != 0))
-    highs[bit] = row_of(k => all_or_none(high[k] & (u32(1) << bit) != 0))
+    not_highs[bit] = row_of(k => all_or_none(high[k] & (u32(1) << bit) == 0))
   }
 
   for group in 0..values.size {
@@ -69,7 +69,7 @@ pub simd fn keep_near<bits>(values: [Values<bits>], center: Row, reach: u32, edi
     for bit in 0..bits {
       plane = values[group][bit]
       below = row_of(k => most_of(~plane[k], lows[bit][k], below[k]))
-      above = row_of(k => most_of(plane[k], ~highs[bit][k], above[k]))
+      above = row_of(k => most_of(plane[k], not_highs[bit][k], above[k]))
     }
 
     set[group] = row_of(k => set[group][k] & ~(below[k] | above[k]))

@@ -3,6 +3,10 @@ import file_changes
 import file_changes { Writer }
 import io
 
+// The disk writes this much at a time while the other cores work, which leaves little for the save
+// to wait for at the end.
+const sync_bytes = 8 << 20
+
 // /dev/null has no Writer.
 pub type Output { writer: Writer? }
 
@@ -27,5 +31,9 @@ pub fn Output.save<E>(path: Path, fill: fn(edit Output) fails E | io.Error) fail
 pub fn Output.take(edit self) -> Output { Output { writer: @writer.take() } }
 
 pub fn Output.add(edit self, bytes: [u8]) {
-  if edit @writer is some(writer) { writer.add(bytes) }
+  if edit @writer is some(writer) {
+    before = writer.position()
+    writer.add(bytes)
+    if writer.position() / sync_bytes > before / sync_bytes { writer.sync() }
+  }
 }

@@ -28,7 +28,7 @@ subprocess.run([sys.executable, SHOOT, ".", "2", "6000", "4000"], check=True)
 code, megabytes = run(["frame-000.ppm"] * 75 + ["empty.ppm"] * 151 + ["frame-001.ppm"] * 74)
 assert code == 0
 assert filecmp.cmp("out", "empty.ppm", shallow=False)
-assert megabytes < 300, megabytes
+assert megabytes < 100, megabytes
 
 for name, value in ("w", b"\xff"), ("b", b"\0"):
     with open(name, "wb") as file:

@@ -1,0 +1,86 @@
+#!/usr/bin/env python3
+"""Compares the built program's files with those of a plain model that sorts.
+
+src/model.tests does the same on more scenes, but tests there run the vector code a lane at a time.
+"""
+import os
+import random
+import resource
+import subprocess
+
+WIDTH, HEIGHT = 45, 3
+
+# Some of the frames stay open, and the rest are opened for each read.
+resource.setrlimit(resource.RLIMIT_NOFILE, (128, 128))
+
+
+def any_color(rng, top, pixel):
+    """Each run of 20 pixels has one kind of samples, so some batches have ties and some don't."""
+    kind = pixel // 20 % 4
+    if kind == 0 and rng.random() < 0.6:
+        return tuple(top // part + rng.randint(0, top // 30) for part in (2, 3, 4))
+    if kind == 1:  # Steps of (19, 0, -54) and (-1, 3, -26) change brightness by 0 and by 1.
+        tied, near = rng.randrange(2), rng.randrange(2)
+        return (top // 2 + 19 * tied - near, top // 2 + 3 * near, top - 54 * tied - 26 * near)
+    if kind == 2:
+        return tuple(rng.choice([0, 1, top - 1, top]) for _ in range(3))
+    return tuple(rng.randint(0, top) for _ in range(3))
+
+
+def luma(color):
+    return 54 * color[0] + 183 * color[1] + 19 * color[2]
+
+
+def near(samples, color, reach):
+    return [s for s in samples if all(abs(a - b) <= reach for a, b in zip(s, color))]
+
+
+def middle(samples, key=None):
+    return sorted(samples, key=key)[(len(samples) - 1) // 2]
+
+
+def choose(samples, tolerance, window):
+    median = middle(samples, lambda color: (luma(color), color[0], color[2]))
+    stand_in = middle([s for s in samples if abs(luma(s) - luma(median)) <= 256 * window])
+    support = len(near(samples, median, tolerance))
+    if 2 * support > len(samples) or near([stand_in], median, window):
+        return median
+    return stand_in if len(near(samples, stand_in, tolerance)) > support else median
+
+
+def stack(samples, top, levels, mode):
+    """Returns a pixel of the picture and of the map."""
+    tolerance = levels * top // 255
+    color = choose(samples, tolerance, min(top // 255, tolerance))
+    agreeing = near(samples, color, tolerance)
+    count = len(agreeing)
+    if mode == "mean":
+        color = [(2 * sum(values) + count) // (2 * count) for values in zip(*agreeing)]
+    gray = 255 - 255 * count // len(samples)
+    return color, (gray, gray, gray) if 2 * count > len(samples) else (255, 0, 0)
+
+
+def ppm(pixels, top):
+    size = 2 if top > 255 else 1
+    raster = b"".join(value.to_bytes(size, "big") for color in pixels for value in color)
+    return b"P6\n%d %d\n%d\n" % (WIDTH, HEIGHT, top) + raster
+
+
+rng = random.Random(1)
+for top in 127, 255, 4095, 65535:
+    for count in 1, 2, 9, 32, 33, 151:
+        frames = [[any_color(rng, top, at) for at in range(WIDTH * HEIGHT)] for _ in range(count)]
+        names = [f"f{index}" for index in range(count)]
+        for name, frame in zip(names, frames):
+            with open(name, "wb") as file:
+                file.write(ppm(frame, top))
+
+        for mode, levels in ("median", 16), ("median", 0), ("mean", 16), ("mean", 255):
+            options = ["--mode", mode, "--tolerance", str(levels), "--strip-rows", "2"]
+            command = [os.environ["PROGRAM"], *names, "-o", "out", "-m", "map", *options]
+            environment = {**os.environ, "STET_CORES": "4"}
+            subprocess.run(command, check=True, env=environment, stdout=subprocess.DEVNULL)
+            picture, marks = zip(*(stack(samples, top, levels, mode) for samples in zip(*frames)))
+            with open("out", "rb") as out, open("map", "rb") as saved_map:
+                assert out.read() == ppm(picture, top), (top, count, mode, levels)
+                assert saved_map.read() == ppm(marks, 255), (top, count, mode, levels)

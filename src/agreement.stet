@@ -1,8 +1,6 @@
 // Counts and averages the samples that agree with a pixel's chosen one, again with no branch that
 // depends on a sample. A sample agrees if each of its channels is within a tolerance of the
 // chosen one's, so a red coat is told apart from pavement that's just as bright.
-import hint
-import cpu/simd512
 import ./planes { Plane, Row, count, keep_near, row_of, sum, zeros }
 import ./tile { Colors, Samples }
 
@@ -13,7 +11,6 @@ pub simd fn poll<bits>(
   tolerance: u16,
   edit agreeing: [Plane],
 ) -> Row {
-  simd512.enable()
   agreeing.copy_from(samples.everyone)
   for channel in 0..3 {
     keep_near(samples.channel(channel), chosen[channel], tolerance, edit agreeing)
@@ -24,8 +21,6 @@ pub simd fn poll<bits>(
 
 // Returns the mean of the samples in a set, which needs one for every pixel. A half is rounded up.
 pub simd fn mean<bits>(samples: Samples<bits>, agreeing: [Plane]) -> Colors {
-  hint.no_inline()
-  simd512.enable()
   counts = count(agreeing)
   var sums = [zeros; 3], means = [zeros; 3]
   for channel in 0..3 { sums[channel] = sum(samples.channel(channel), agreeing) }

@@ -1,6 +1,4 @@
 // Works out `Color.brightness` on bit planes, with seven adders and no multiplication.
-import hint
-import cpu/simd512
 import ./color { blue_weight, green_weight, red_weight }
 import ./planes { Plane, Values, most_of, row_of, zeros }
 
@@ -15,8 +13,6 @@ pub simd fn weigh<bits>(
 ) {
   require greens.size == reds.size, blues.size == reds.size, brightness.size == reds.size
 
-  hint.no_inline()
-  simd512.enable()
   for group in 0..reds.size {
     weigh_group(reds[group], greens[group], blues[group], edit brightness[group])
   }

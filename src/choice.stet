@@ -3,7 +3,6 @@
 // That's the median, with one exception. At about one busy pixel in a hundred, the brightness of
 // somebody's coat falls in the very middle of the pavement's noise, and would leave a colored
 // speck. So if most frames disagree with the median, a sample that's just as bright may stand in.
-import cpu/simd512
 import ./agreement { poll }
 import ./color { Color }
 import ./median { Selector }
@@ -15,7 +14,7 @@ import ./tile { Colors, Samples, color_at }
 // A sample, and the number of frames that agree with it.
 data Choice { color: Color, agreeing: FrameCount }
 
-// The same for each pixel of a batch.
+// A color for each pixel of a batch, and the number of frames that agree with its chosen sample.
 pub data Choices { colors: Colors, agreeing: Row }
 
 pub type Chooser<bits> {
@@ -38,7 +37,6 @@ pub fn Chooser.new<bits>(frames: FrameCount, tolerance: u16, one_level: u16) -> 
 }
 
 pub simd fn Chooser.choose<bits>(edit self, samples: Samples<bits>) -> Choices {
-  simd512.enable()
   medians = @poll(samples, @selector.medians(samples))
   var fewest = medians.agreeing[0]
   for k in 0..lanes { fewest = min(fewest, medians.agreeing[k]) }

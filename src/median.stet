@@ -2,7 +2,6 @@
 //
 // Samples are ordered by brightness, then red, then blue. Those three determine green, so only
 // equal colors tie, and the frames' order can't matter.
-import cpu/simd512
 import ./brightness { weigh }
 import ./color { green_for }
 import ./planes { Plane, Row, Values, count, group_frames, keep_near, lanes, row_of, zeros }
@@ -28,7 +27,6 @@ pub fn Selector.new<bits>(frames: FrameCount) -> Selector<bits> {
 
 // Returns each pixel's median. Of the two middle samples of an even number, that's the darker.
 pub simd fn Selector.medians<bits>(edit self, samples: Samples<bits>) -> Colors {
-  simd512.enable()
   weigh(samples.channel(0), samples.channel(1), samples.channel(2), edit @brightness)
   @candidates.copy_from(samples.everyone)
   var ranks = [u32((samples.frames - 1) / 2); lanes]
@@ -43,7 +41,6 @@ pub simd fn Selector.medians<bits>(edit self, samples: Samples<bits>) -> Colors 
 // brightness is within `window` of its median's. The window is in a channel's units. Call it after
 // `medians`, with the same samples.
 pub simd fn Selector.stand_ins<bits>(edit self, samples: Samples<bits>, window: u16) -> Colors {
-  simd512.enable()
   @candidates.copy_from(samples.everyone)
   keep_near(@brightness, @median_brightness, 256 * u32(window), edit @candidates)
   peers = count(@candidates)

@@ -3,8 +3,6 @@
 // The samples are kept as bit planes. A plane has a word for each pixel, and that word has the same
 // bit of the pixel's sample in each of a group of frames. So one logical operation takes a step of
 // a comparison or a sum for 512 samples, and no branch depends on any of them.
-import hint
-import cpu/simd512
 
 // The pixels that are worked on side by side, one in each lane of a vector.
 pub const lanes = 16
@@ -52,8 +50,6 @@ pub inline fn count(set: [Plane]) -> Row {
 pub simd fn keep_near<bits>(values: [Values<bits>], center: Row, reach: u32, edit set: [Plane]) {
   require set.size == values.size
 
-  hint.no_inline()
-  simd512.enable()
   largest = (u32(1) << bits) - 1
   low = row_of(k => center[k].saturating_sub(reach))
   high = row_of(k => min(center[k].saturating_add(reach), largest))
@@ -80,8 +76,6 @@ pub simd fn keep_near<bits>(values: [Values<bits>], center: Row, reach: u32, edi
 pub simd fn sum<bits>(values: [Values<bits>], set: [Plane]) -> Row {
   require set.size == values.size
 
-  hint.no_inline()
-  simd512.enable()
   var counts = [zeros; bits]
   for group in 0..values.size {
     for bit in 0..bits {

@@ -3,7 +3,6 @@
 // The value is found a bit at a time, from the top. If the samples that have a 0 in that bit reach
 // past the rank, the value has a 0 there too. Otherwise it has a 1, and they all come before it.
 // Either way, the samples with the other bit drop out.
-import cpu/simd512
 import ./planes { Plane, Row, Values, all_or_none, row_of, tally, zeros }
 
 // Returns the value that would be at each pixel's rank if its candidates were sorted. That leaves
@@ -12,7 +11,6 @@ import ./planes { Plane, Row, Values, all_or_none, row_of, tally, zeros }
 pub simd fn select<bits>(values: [Values<bits>], edit candidates: [Plane], edit ranks: Row) -> Row {
   require candidates.size == values.size
 
-  simd512.enable()
   var found = zeros, with_zero = zeros
   for group in 0..values.size {
     with_zero = row_of(k => tally(with_zero[k], candidates[group][k] & ~values[group][bits - 1][k]))
@@ -47,7 +45,6 @@ pub simd fn break_tie<bits>(
 ) -> Row {
   require candidates.size == values.size
 
-  simd512.enable()
   var found = zeros, conflicts = zeros
 
   // Eight planes at a time fit in the registers.

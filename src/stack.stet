@@ -1,7 +1,6 @@
 // Turns a strip of every frame into the same strip of the picture and of the map.
-import cpu/simd512
 import ./agreement
-import ./choice { Chooser }
+import ./choice { Choices, Chooser }
 import ./color { Color }
 import ./planes { lanes, zeros }
 import ./policy { Policy, flag }
@@ -23,48 +22,62 @@ pub fn stack(strip: Strip, max_value: MaxValue, policy: Policy) -> Stacked {
 // the spare bytes.
 const spare_bytes = 2
 
-simd fn stack_tiles<bits>(strip: Strip, max_value: MaxValue, policy: Policy) -> Stacked {
-  simd512.enable()
+// This isn't `simd`, so that the large vector loops aren't all inlined into it, which makes them
+// slow to compile.
+fn stack_tiles<bits>(strip: Strip, max_value: MaxValue, policy: Policy) -> Stacked {
   var tile = Tile.new<bits>(strip.frames)
   var chooser = Chooser.new<bits>(strip.frames, policy.tolerance_for(max_value), max_value / 255)
-
-  // The map's pixel for each number of frames that could agree, from 1 up.
   marks = List.filled_by(strip.frames, index => word_of(policy.map_color(index + 1, strip.frames)))
-
-  (pixel_bytes, tile_pixels) = (3 * bits / 8, lanes * batches(bits))
+  tile_pixels = lanes * batches(bits)
   padded_pixels = strip.pixels.round_up(tile_pixels)
-  var picture = List.filled(padded_pixels * pixel_bytes + spare_bytes, u8(0))
-  var map = List.filled(padded_pixels * 3 + spare_bytes, u8(0))
-  var flagged: Size = 0
-  var clean = [[zeros; 3]; 32 / bits], agreeing = [zeros; 32 / bits]
+  var stacked = Stacked {
+    picture: List.filled(padded_pixels * strip.depth.pixel_bytes + spare_bytes, 0),
+    map: List.filled(padded_pixels * 3 + spare_bytes, 0),
+    flagged: 0,
+  }
+
+  var finished = [Choices { colors: [zeros; 3], agreeing: zeros }; 32 / bits]
   for first_pixel in 0..strip.pixels by tile_pixels {
     tile.load(strip, first_pixel)
     for batch in 0..batches(bits) {
       samples = tile.samples(batch)
-      choices = chooser.choose(samples)
-      agreeing[batch] = choices.agreeing
-      clean[batch] = match policy.mode {
-        :median => choices.colors
-        :mean => agreement.mean(samples, chooser.agreeing)
+      finished[batch] = chooser.choose(samples)
+      if policy.mode is :mean {
+        finished[batch].colors = agreement.mean(samples, chooser.agreeing)
       }
     }
 
-    edit picture_part = picture[first_pixel * pixel_bytes..][..tile_bytes + spare_bytes]
-    edit map_part = map[first_pixel * 3..][..tile_pixels * 3 + spare_bytes]
-    for k in 0..lanes {
-      for batch in 0..batches(bits) {
-        pixel = k * batches(bits) + batch
-        put_pixel<bits>(edit picture_part, pixel, color_at(clean[batch], k))
-        mark = marks[Int(agreeing[batch][k]) - 1]
-        map_part.store_le32(3 * pixel, mark)
-        flagged += Int((mark == word_of(flag)) & (first_pixel + pixel < strip.pixels))
-      }
+    stacked.put_tile<bits>(first_pixel, strip.pixels - first_pixel, finished, marks)
+  }
+
+  stacked.picture.truncate(strip.pixels * strip.depth.pixel_bytes)
+  stacked.map.truncate(strip.pixels * 3)
+  stacked
+}
+
+// `marks` has the map's pixel for each number of frames that could agree, from 1 up. Pixels from
+// `pixels_left` on are padding, so their flags aren't counted.
+simd fn Stacked.put_tile<bits>(
+  edit self,
+  first_pixel: Size,
+  pixels_left: Size,
+  finished: [Choices; 32 / bits],
+  marks: [u32],
+) {
+  edit picture = @picture[first_pixel * 3 * bits / 8..][..tile_bytes + spare_bytes]
+  edit map = @map[first_pixel * 3..][..3 * lanes * batches(bits) + spare_bytes]
+  var flagged = 0
+  for k in 0..lanes {
+    for batch in 0..batches(bits) {
+      pixel = k * batches(bits) + batch
+      put_pixel<bits>(edit picture, pixel, color_at(finished[batch].colors, k))
+      mark = marks[Int(finished[batch].agreeing[k]) - 1]
+      map.store_le32(3 * pixel, mark)
+      flagged += Int((mark == word_of(flag)) & (pixel < pixels_left))
     }
   }
 
-  picture.truncate(strip.pixels * pixel_bytes)
-  map.truncate(strip.pixels * 3)
-  Stacked { picture, map, flagged }
+  @flagged += flagged
 }
 
 inline fn put_pixel<bits>(edit raster: [u8], pixel: Size, color: Color) {

@@ -4,8 +4,6 @@
 // pixel's samples in 32 frames. Each lane of a vector transposes its own square of 32 by 32 bits:
 // frame f's word is rotated left by f, each bit then moves to another word without changing its
 // place, and word b is rotated back by b. Moving the bits takes five rounds of blends.
-import hint
-import cpu/simd512
 import ./color { Color }
 import ./planes { Plane, Row, Values, group_frames, lanes, row_of, zeros }
 import ./strip { FrameCount, Strip, block_frames, tile_bytes }
@@ -68,8 +66,6 @@ pub simd fn Tile.load<bits>(edit self, strip: Strip, first_pixel: Size) {
   require strip.frames == @frames, 8 * strip.depth.channel_bytes == bits
   require first_pixel < strip.pixels, first_pixel % (lanes * batches(bits)) == 0
 
-  hint.no_inline()
-  simd512.enable()
   (groups, stride) = (@everyone.size, strip.stride)
   bytes = strip.bytes[first_pixel * strip.depth.pixel_bytes..]
   edit halfway = @halfway[..blocks_in_group]

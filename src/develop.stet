@@ -52,6 +52,8 @@ pub fn develop(
   picture_path: Path,
   map_path: Path,
 ) -> Size {
+  claim if succeeds { Frames.refuse_changes returned _ }
+
   var flagged: Size = 0
   Output.save(picture_path, (edit picture) => Output.save(map_path, (edit map) => {
     picture.add(frames.format.header_text())

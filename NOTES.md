@@ -12,6 +12,10 @@
 - **When does a sample agree, and how few are too few?** A sample agrees if its red, green and blue
   are each near the chosen sample's. Unless the user says otherwise, "near" is 16 levels out of 255,
   and a pixel is flagged if no more than half of the frames agree.
+- **How closely does it have to follow the spec's method?** A pixel's samples are taken to "lie
+  together" when they share words: each word has one bit of its samples in 32 frames, and the words
+  of 16 pixels alternate. "Branch-free" is taken to mean that no sample is compared by a branch. The
+  selections that break a tie or find a stand-in are skipped when none of those 16 pixels needs them.
 
 ## Rules that must always hold
 1. In median mode, each pixel of my picture is a color that some frame really had there, and is of
@@ -29,11 +33,12 @@
 - A mean is rounded to the nearest value, and a half is rounded up.
 - A flagged pixel still gets its median or mean in the picture, and flags don't change the exit code.
 - The map's gray is the share of frames that disagree, out of 255, rounded up.
-- A run takes up to 65,535 frames, which is what its 16-bit counters hold. A file that's named twice
+- A run takes up to 65,535 frames, which is what its 32-bit sums hold. A file that's named twice
   counts twice.
 - A frame has to be a regular file with one picture in it, and nothing after its last pixel.
+- A frame that changes during the run fails it, though that may not be noticed until the end.
 - An output that's also a frame or the other output is refused, as is a `--min-agreeing` above the
-  number of frames. Any other file with an output's name is replaced.
+  number of frames. Any other file with an output's name is replaced. One output may be /dev/null.
 - The map is replaced just before the picture, so a crash between the two leaves the new map beside
   the old picture. Two runs at once that name the same outputs may leave one file from each.
 - A run that's killed leaves a hidden temporary file beside each output, which the next run removes.

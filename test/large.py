@@ -1,7 +1,7 @@
 #!/usr/bin/env python3
 """Runs the built program on 300 frames of 24 megapixels, and on the most frames that it takes.
 
-It takes about 12 seconds on an optimized build, and ten times that on a development build.
+It takes a few seconds on an optimized build, and far longer on a development build.
 """
 import filecmp
 import os

@@ -75,9 +75,10 @@ pub inline fn all_or_none(is_set: Bool) -> u32 {
 // Returns the bits that are set in at least two of the words.
 pub inline fn most_of(a: u32, b: u32, c: u32) -> u32 { (a & b) | (c & (a | b)) }
 
-// Adds a word's frames to a count. No count can pass the number of frames, so it can't wrap.
+// Adds a word's frames to a count. Each caller proves that it can't wrap, so it needs no guard.
 pub inline fn tally(count: u32, word: u32) -> u32 {
-  claim if count <= group_frames * max_groups { result == count + word.count_ones() }
+  proved require count <= group_frames * max_groups
+  claim result == count + word.count_ones()
 
   count +% u32(word.count_ones())
 }

@@ -39,7 +39,7 @@ pub proof fn ones_count_frames(set: [Plane], lane: Lane, groups: Int) {
   }
 }
 
-spec fn low_bits(number: u32, bits: Int) -> u32 {
+pub spec fn low_bits(number: u32, bits: Int) -> u32 {
   require 0 <= bits <= 24
 
   number & ((u32(1) << bits) - 1)
@@ -197,7 +197,7 @@ spec fn low_sum_to<bits>(
     + if has_frame(set, lane, frames - 1) { Int(value) } else { 0 }
 }
 
-proof fn one_more_bit(number: u32, bit: Int) {
+pub proof fn one_more_bit(number: u32, bit: Int) {
   require 0 <= bit < 24
   claim low_bits(number, bit + 1)
     == low_bits(number, bit) + if has_bit(number, bit) { 1 << bit } else { 0 }

@@ -1,6 +1,9 @@
 // Works out `Color.brightness` on bit planes, with seven adders and no multiplication.
+part proofs/brightness
+
 import ./color { blue_weight, green_weight, red_weight }
-import ./planes { Plane, Values, most_of, row_of, zeros }
+import ./planes { Lane, Plane, Values, group_frames, lanes, most_of, row_of, zeros }
+import ./planes { most_of_votes, number_in, value_of }
 
 // The adders in `weigh_group` are wired for these weights.
 expect (red_weight, green_weight, blue_weight) == (18 * 3, 18 * 3 + 1 + 128, 18 + 1)
@@ -12,8 +15,20 @@ pub simd fn weigh<bits>(
   edit brightness: [Values<bits + 8>],
 ) {
   require greens.size == reds.size, blues.size == reds.size, brightness.size == reds.size
+  claim every k in 0..lanes {
+    every frame in 0..group_frames * reds.size {
+      value_of(brightness, k, frame)
+        == red_weight * value_of(reds, k, frame)
+          + green_weight * value_of(greens, k, frame)
+          + blue_weight * value_of(blues, k, frame)
+    }
+  }
 
   for group in 0..reds.size {
+    invariant every done in 0..group {
+      is_brightness(reds[done], greens[done], blues[done], brightness[done])
+    }
+
     weigh_group(reds[group], greens[group], blues[group], edit brightness[group])
   }
 }
@@ -27,8 +42,14 @@ inline fn weigh_group<bits>(
   blue: Values<bits>,
   edit brightness: Values<bits + 8>,
 ) {
+  claim is_brightness(red, green, blue, brightness)
+
   var carries = [zeros; 7], yellow = [zeros; bits + 8], mix = [zeros; bits + 8]
+  proof weighing_starts(red, green, blue, Wires { carries, yellow, mix, brightness })
   for bit in 0..bits + 8 {
+    invariant is_weighed(red, green, blue, bit, Wires { carries, yellow, mix, brightness })
+
+    spec before = Wires { carries, yellow, mix, brightness }
     (r, g, b) = (plane(red, bit), plane(green, bit), plane(blue, bit))
     yellow[bit] = add(r, g, edit carries[0], bit, 0, bits)
     white = add(yellow[bit], b, edit carries[1], bit, 0, bits + 1)
@@ -37,7 +58,13 @@ inline fn weigh_group<bits>(
     low = add(cyan, plane(mix, bit - 1), edit carries[4], bit, 1, bits + 4)
     high = add(plane(mix, bit - 4), plane(green, bit - 7), edit carries[5], bit, 7, bits + 7)
     brightness[bit] = add(low, high, edit carries[6], bit, 4, bits + 8)
+    proof {
+      after = Wires { carries, yellow, mix, brightness }
+      weighs_bit(red, green, blue, bit, before, after, (white, cyan, low, high))
+    }
   }
+
+  proof weighing_ends(red, green, blue, Wires { carries, yellow, mix, brightness })
 }
 
 inline fn plane<bits>(values: Values<bits>, bit: Int) -> Plane {
@@ -47,6 +74,8 @@ inline fn plane<bits>(values: Values<bits>, bit: Int) -> Plane {
 // Returns one bit of a sum, given that bit of its two terms. No work is spent below bit `first`,
 // where `b` is all zeros, or from bit `end` up, where both are.
 inline fn add(a: Plane, b: Plane, edit carry: Plane, bit: Int, first: Int, end: Int) -> Plane {
+  claim is_added(a, b, old carry, result, carry, bit, first, end)
+
   if bit < first { return a }
   if bit >= end {
     return if bit == end { carry } else { zeros }

@@ -64,7 +64,7 @@ spec fn are_borrows<bits>(
   }
 }
 
-proof fn most_of_votes(a: u32, b: u32, c: u32, slot: Int) {
+pub proof fn most_of_votes(a: u32, b: u32, c: u32, slot: Int) {
   require 0 <= slot < 32
   claim has_bit(most_of(a, b, c), slot)
     == (Int(has_bit(a, slot)) + Int(has_bit(b, slot)) + Int(has_bit(c, slot)) >= 2)

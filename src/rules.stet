@@ -1,0 +1,183 @@
+// What a pixel of the picture and of the map should be, given that pixel's samples and nothing
+// else.
+//
+// None of this runs. src/stack.stet claims that the vector code gives these answers, and the lemmas
+// at the end say what follows for the photographer. It calls none of the program's code.
+part proofs/rules
+
+import ./color { Color }
+import ./policy { Policy }
+
+// Brightness, in 256ths of a channel's unit.
+pub spec fn luma(color: Color) -> Int {
+  54 * Int(color.red) + 183 * Int(color.green) + 19 * Int(color.blue)
+}
+
+pub type Order =
+  | by_brightness  // by brightness, then red, then blue
+  | by_channels    // by red, then green, then blue
+
+pub spec fn place(color: Color, order: Order) -> Int {
+  (first, second) = match order {
+    :by_brightness => (luma(color), Int(color.red))
+    :by_channels => (Int(color.red), Int(color.green))
+  }
+
+  (first * 65_536 + second) * 65_536 + color.blue
+}
+
+// Whether sorting the samples would put this color in the middle, or first of the two middle ones.
+pub spec fn is_middle(samples: [Color], order: Order, color: Color) -> Bool {
+  samples.has(color)
+    and samples.count(sample => place(sample, order) < place(color, order))
+      <= (samples.size - 1) / 2
+    and samples.count(sample => place(sample, order) <= place(color, order))
+      > (samples.size - 1) / 2
+}
+
+// Unless there are no samples, just one color is in the middle.
+pub spec fn middle(samples: [Color], order: Order) -> Color {
+  opaque
+
+  samples.first_where(color => is_middle(samples, order, color))
+    else Color { red: 0, green: 0, blue: 0 }
+}
+
+pub spec fn median(samples: [Color]) -> Color { middle(samples, :by_brightness) }
+
+pub spec fn is_within(a: Int, b: Int, reach: Int) -> Bool { b - reach <= a <= b + reach }
+
+pub spec fn agrees(sample: Color, color: Color, tolerance: Int) -> Bool {
+  is_within(sample.red, color.red, tolerance)
+    and is_within(sample.green, color.green, tolerance)
+    and is_within(sample.blue, color.blue, tolerance)
+}
+
+pub spec fn agreeing_with(samples: [Color], color: Color, tolerance: Int) -> [Color] {
+  samples.filter(sample => agrees(sample, color, tolerance))
+}
+
+// The samples that are as bright as a color, to within the window.
+pub spec fn peers_of(samples: [Color], color: Color, window: Int) -> [Color] {
+  samples.filter(sample => is_within(luma(sample), luma(color), 256 * window))
+}
+
+pub spec fn stand_in(samples: [Color], window: Int) -> Color {
+  middle(peers_of(samples, median(samples), window), :by_channels)
+}
+
+// The sample that stands for a pixel. NOTES.md says why that isn't always the median.
+pub spec fn choice(samples: [Color], tolerance: Int, window: Int) -> Color {
+  (first, second) = (median(samples), stand_in(samples, window))
+  support = agreeing_with(samples, first, tolerance).size
+  is_replaced = 2 * support <= samples.size
+    and agreeing_with(samples, second, tolerance).size > support
+    and not agrees(second, first, window)
+  if is_replaced { second } else { first }
+}
+
+// The mean, to the nearest whole number, with a half rounded up.
+pub spec fn rounded(sum: Int, count: Int) -> u16 {
+  if count <= 0 { 0 } else { u16(((2 * sum + count) / (2 * count)).clamp(0, 65_535)) }
+}
+
+pub spec fn average(samples: [Color]) -> Color {
+  Color {
+    red: rounded(samples.sum(sample => Int(sample.red)), samples.size),
+    green: rounded(samples.sum(sample => Int(sample.green)), samples.size),
+    blue: rounded(samples.sum(sample => Int(sample.blue)), samples.size),
+  }
+}
+
+// The tolerance, in the units of frames whose full brightness is `top`.
+pub spec fn tolerance_of(policy: Policy, top: u16) -> Int { Int(policy.tolerance) * top / 255 }
+
+pub spec fn chosen(samples: [Color], policy: Policy, top: u16) -> Color {
+  tolerance = tolerance_of(policy, top)
+  choice(samples, tolerance, min(Int(top) / 255, tolerance))
+}
+
+pub spec fn inliers(samples: [Color], policy: Policy, top: u16) -> [Color] {
+  agreeing_with(samples, chosen(samples, policy, top), tolerance_of(policy, top))
+}
+
+pub spec fn picture_pixel(samples: [Color], policy: Policy, top: u16) -> Color {
+  match policy.mode {
+    :median => chosen(samples, policy, top)
+    :mean => average(inliers(samples, policy, top))
+  }
+}
+
+pub spec fn mark_for(agreeing: Int, frames: Int, policy: Policy) -> Color {
+  if agreeing < policy.min_agreeing or agreeing > frames {
+    return Color { red: 255, green: 0, blue: 0 }
+  }
+
+  gray = u16(255 - 255 * agreeing / frames)
+  Color { red: gray, green: gray, blue: gray }
+}
+
+pub spec fn map_pixel(samples: [Color], policy: Policy, top: u16) -> Color {
+  mark_for(inliers(samples, policy, top).size, samples.size, policy)
+}
+
+// In median mode, a pixel is a color that some frame had there. No more than half of the samples
+// are darker than it by over a level in 255, and no more than half are brighter by that much.
+pub proof fn median_mode_gives_a_middling_sample(samples: [Color], policy: Policy, top: u16) {
+  require samples.size > 0, policy.mode is :median
+
+  spec pixel = picture_pixel(samples, policy, top)
+  spec level = 256 * (Int(top) / 255)
+  claim samples.has(pixel)
+  claim 2 * samples.count(sample => luma(sample) < luma(pixel) - level) < samples.size
+  claim 2 * samples.count(sample => luma(sample) > luma(pixel) + level) <= samples.size
+
+  tolerance = tolerance_of(policy, top)
+  choice_is_a_peer(samples, tolerance, min(Int(top) / 255, tolerance))
+  median_splits(samples, luma(pixel) - level, luma(pixel) + level)
+}
+
+pub proof fn frame_order_changes_nothing(a: [Color], b: [Color], policy: Policy, top: u16) {
+  require is_permutation(a, b)
+  claim picture_pixel(a, policy, top) == picture_pixel(b, policy, top)
+  claim map_pixel(a, policy, top) == map_pixel(b, policy, top)
+
+  tolerance = tolerance_of(policy, top)
+  choice_ignores_order(a, b, tolerance, min(Int(top) / 255, tolerance))
+  agreement_ignores_order(a, b, chosen(a, policy, top), tolerance)
+  average_ignores_order(inliers(a, policy, top), inliers(b, policy, top))
+  permutation_size(a, b)
+}
+
+// A pixel is flagged exactly when too few samples agree with the chosen one.
+pub proof fn flags_are_for_too_few(samples: [Color], policy: Policy, top: u16) {
+  spec color = chosen(samples, policy, top)
+  spec agreeing = samples.count(sample => agrees(sample, color, tolerance_of(policy, top)))
+  claim (map_pixel(samples, policy, top) == Color { red: 255, green: 0, blue: 0 })
+    == (agreeing < policy.min_agreeing)
+}
+
+// No passer-by replaces a color that more than half of the frames have.
+pub proof fn majority_is_chosen(samples: [Color], color: Color, policy: Policy, top: u16) {
+  require 2 * samples.count(sample => sample == color) > samples.size
+  claim chosen(samples, policy, top) == color
+
+  majority_is_median(samples, color)
+  count_grows(
+    samples,
+    sample => sample == color,
+    sample => agrees(sample, color, tolerance_of(policy, top)),
+  )
+}
+
+// However far off the outliers are, they can't pull a pixel away from the chosen sample.
+pub proof fn outliers_never_tint(samples: [Color], policy: Policy, top: u16) {
+  require samples.size > 0
+
+  spec tolerance = tolerance_of(policy, top)
+  claim agrees(picture_pixel(samples, policy, top), chosen(samples, policy, top), tolerance)
+
+  choice_is_a_peer(samples, tolerance, min(Int(top) / 255, tolerance))
+  sample_agrees_with_itself(samples, chosen(samples, policy, top), tolerance)
+  average_agrees(inliers(samples, policy, top), chosen(samples, policy, top), tolerance)
+}

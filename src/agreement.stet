@@ -1,8 +1,12 @@
 // Counts and averages the samples that agree with a pixel's chosen one, again with no branch that
 // depends on a sample. A sample agrees if each of its channels is within a tolerance of the
 // chosen one's, so a red coat is told apart from pavement that's just as bright.
-import ./planes { Plane, Row, count, keep_near, row_of, sum, zeros }
-import ./tile { Colors, Samples }
+import ./color { Color }
+import ./planes { Plane, Row, count, keep_near, lanes, row_of, sum, zeros }
+import ./planes { group_frames, has_frame, is_near, size_of, sum_of, value_of }
+import ./rules { agreeing_with, agrees, average, rounded, rounding_stays_between }
+import ./tile { Colors, Samples, color_in, is_color }
+import ./tile { among_filters, among_has_size, among_sums, samples_fit }
 
 // Makes `agreeing` the set of the samples that agree, and returns their number for each pixel.
 pub simd fn poll<bits>(
@@ -11,9 +15,51 @@ pub simd fn poll<bits>(
   tolerance: u16,
   edit agreeing: [Plane],
 ) -> Row {
+  claim every k in 0..lanes {
+    color = color_in(chosen, k)
+    if is_color(chosen, k, color) and samples.of(k).has(color) {
+      samples.among(agreeing, k) == agreeing_with(samples.of(k), color, tolerance)
+        and result[k] == agreeing_with(samples.of(k), color, tolerance).size
+    }
+  }
+
   agreeing.copy_from(samples.everyone)
   for channel in 0..3 {
+    invariant every k in 0..lanes {
+      every frame in 0..group_frames * agreeing.size {
+        (color, sample) = (color_in(chosen, k), samples.color(k, frame))
+        if chosen[0][k] < 1 << bits and chosen[1][k] < 1 << bits and chosen[2][k] < 1 << bits {
+          has_frame(agreeing, k, frame)
+            == (has_frame(samples.everyone, k, frame)
+              and (channel < 1 or is_near(sample.red, color.red, tolerance))
+              and (channel < 2 or is_near(sample.green, color.green, tolerance))
+              and (channel < 3 or is_near(sample.blue, color.blue, tolerance)))
+        }
+      }
+    }
+
     keep_near(samples.channel(channel), chosen[channel], tolerance, edit agreeing)
+  }
+
+  prove every k in 0..lanes {
+    color = color_in(chosen, k)
+    if is_color(chosen, k, color) and samples.of(k).has(color) {
+      samples.among(agreeing, k) == agreeing_with(samples.of(k), color, tolerance)
+        and size_of(agreeing, k) == samples.among(agreeing, k).size
+    }
+  } by {
+    color = color_in(chosen, k)
+    if is_color(chosen, k, color) and samples.of(k).has(color) {
+      samples_fit(samples, samples.everyone, k)
+      among_filters(
+        samples,
+        samples.everyone,
+        agreeing,
+        k,
+        sample => agrees(sample, color, tolerance),
+      )
+      among_has_size(samples, agreeing, k)
+    }
   }
 
   count(agreeing)
@@ -21,16 +67,50 @@ pub simd fn poll<bits>(
 
 // Returns the mean of the samples in a set, which needs one for every pixel. A half is rounded up.
 pub simd fn mean<bits>(samples: Samples<bits>, agreeing: [Plane]) -> Colors {
+  claim every k in 0..lanes { is_color(result, k, average(samples.among(agreeing, k))) }
+
   counts = count(agreeing)
   var sums = [zeros; 3], means = [zeros; 3]
-  for channel in 0..3 { sums[channel] = sum(samples.channel(channel), agreeing) }
+  for channel in 0..3 {
+    invariant every done in 0..channel {
+      every k in 0..lanes { sums[done][k] == sum_of(samples.channel(done), agreeing, k) }
+    }
+
+    sums[channel] = sum(samples.channel(channel), agreeing)
+  }
 
   // Divisions take a while, and overlap if they come together.
   for channel in 0..3 {
+    invariant every done in 0..channel {
+      every k in 0..lanes {
+        counts[k] > 0 and means[done][k] == (sums[done][k] + counts[k] / 2) / counts[k]
+      }
+    }
+
     means[channel] = row_of(k => divide(sums[channel][k] + counts[k] / 2, counts[k]))
   }
 
+  prove every k in 0..lanes { is_color(means, k, average(samples.among(agreeing, k))) } by {
+    among_has_size(samples, agreeing, k)
+    among_sums(samples, agreeing, k)
+    colors = samples.among(agreeing, k)
+    rounds(colors, color => Int(color.red))
+    rounds(colors, color => Int(color.green))
+    rounds(colors, color => Int(color.blue))
+  }
+
   means
+}
+
+// Adding half of the count rounds as the rules say, even if the count is odd.
+proof fn rounds(colors: [Color], channel: fn(Color) -> Int) {
+  require colors.size > 0, every color in colors { 0 <= channel(color) <= 65_535 }
+
+  spec (total, size) = (colors.sum(channel), colors.size)
+  claim (total + size / 2) / size == rounded(total, size)
+
+  sum_bounds(colors, channel, 0, 65_535)
+  rounding_stays_between(total, size, 0, 65_535)
 }
 
 // Vectors can divide an i32 but not a u32, so this divides half of the sum, and then what's left.

@@ -1,6 +1,4 @@
-import ./color { Color }
 import ./model { plain_agreeing, plain_mean, plain_median }
-import ./planes { lanes }
 import ./ppm { Format }
 import ./scenes { Scene, Shoot, rgb }
 import ./tile { Tile, color_at }

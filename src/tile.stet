@@ -4,8 +4,11 @@
 // pixel's samples in 32 frames. Each lane of a vector transposes its own square of 32 by 32 bits:
 // frame f's word is rotated left by f, each bit then moves to another word without changing its
 // place, and word b is rotated back by b. Moving the bits takes five rounds of blends.
+part proofs/samples
+
 import ./color { Color }
-import ./planes { Plane, Row, Values, group_frames, lanes, row_of, zeros }
+import ./planes { Lane, Plane, Row, Values, group_frames, lanes, row_of, zeros }
+import ./planes { has_frame, size_of, sum_of, value_of }
 import ./strip { FrameCount, Strip, block_frames, tile_bytes }
 
 // A tile has three rows of each frame, which makes three words for each lane.
@@ -26,12 +29,59 @@ pub type Tile<bits> {
   // A group that's partly transposed, with a plane for each of its blocks, thirds and bits.
   halfway: List<[[Plane; 8]; thirds]>,
 }
+  claim is_everyone(@everyone, @frames)
 
 // The samples of one batch of pixels.
-pub data Samples<bits> { frames: FrameCount, everyone: [Plane], values: [Values<bits>] }
+pub type Samples<bits> {
+  pub readonly frames: FrameCount,
+  pub readonly everyone: [Plane],
+  pub readonly values: [Values<bits>],
+}
+  claim is_everyone(@everyone, @frames)
+  claim @values.size == 3 * @everyone.size
+
+pub spec fn is_everyone(set: [Plane], frames: Int) -> Bool {
+  set.size == (frames + group_frames - 1) / group_frames and every k in 0..lanes {
+    every frame in 0..group_frames * set.size { has_frame(set, k, frame) == (frame < frames) }
+  }
+}
+
+// The color that a pixel has in this frame.
+pub spec fn Samples.color<bits>(self, lane: Lane, frame: Int) -> Color {
+  groups = @everyone.size
+  Color {
+    red: u16(value_of(@values[..groups], lane, frame)),
+    green: u16(value_of(@values[groups..2 * groups], lane, frame)),
+    blue: u16(value_of(@values[2 * groups..], lane, frame)),
+  }
+}
+
+// The colors of a pixel's samples that are in a set, in the frames' order.
+pub spec fn Samples.among<bits>(self, set: [Plane], lane: Lane) -> [Color] {
+  opaque
+
+  among_first(self, set, lane, group_frames * set.size)
+}
+
+// The colors of all of a pixel's samples.
+pub spec fn Samples.of<bits>(self, lane: Lane) -> [Color] { @among(@everyone, lane) }
 
 // A color for each of a batch's pixels, as a row each of red, green and blue.
 pub type Colors = [Row; 3]
+
+// Whether a lane has just this color.
+pub spec fn is_color(colors: Colors, lane: Lane, color: Color) -> Bool {
+  colors[0][lane] == color.red and colors[1][lane] == color.green and colors[2][lane] == color.blue
+}
+
+// The color in a lane, if it has one.
+pub spec fn color_in(colors: Colors, lane: Lane) -> Color {
+  Color {
+    red: u16.wrap(colors[0][lane]),
+    green: u16.wrap(colors[1][lane]),
+    blue: u16.wrap(colors[2][lane]),
+  }
+}
 
 pub inline fn color_at(colors: Colors, lane: Size) -> Color {
   Color { red: u16(colors[0][lane]), green: u16(colors[1][lane]), blue: u16(colors[2][lane]) }
@@ -45,13 +95,23 @@ pub inline fn Samples.channel<bits>(self, channel: Size) -> [Values<bits>] {
 pub inline fn batches(bits: Size) -> Size { 32 / bits }
 
 pub fn Tile.new<bits>(frames: FrameCount) -> Tile<bits> {
+  claim result.frames == frames and result.values.size == 3 * batches(bits) * result.everyone.size
+
   groups = frames.ceil_div(group_frames)
+  everyone = List.filled_by(groups, group => {
+    [u32((1 << min(frames - group * group_frames, group_frames)) - 1); lanes]
+  })
+
+  prove every k in 0..lanes {
+    every frame in 0..group_frames * groups { has_frame(everyone, k, frame) == (frame < frames) }
+  } by {
+    mask_has_low_bits(min(frames - frame / 32 * 32, 32), frame % 32)
+  }
+
   Tile {
     frames,
     values: List.filled(3 * batches(bits) * groups, [zeros; bits]),
-    everyone: List.filled_by(groups, group => {
-      [u32((1 << min(frames - group * group_frames, group_frames)) - 1); lanes]
-    }),
+    everyone,
     halfway: List.filled(blocks_in_group, [[zeros; 8]; thirds]),
   }
 }

@@ -6,10 +6,12 @@
 import ./agreement { poll }
 import ./color { Color }
 import ./median { Selector }
-import ./planes { Plane, Row, group_frames, lanes, zeros }
+import ./planes { Lane, Plane, Row, group_frames, lanes, zeros }
 import ./policy { majority }
+import ./rules { agreeing_with, agrees, choice, choice_is_a_peer }
+import ./rules
 import ./strip { FrameCount }
-import ./tile { Colors, Samples, color_at }
+import ./tile { Colors, Samples, color_at, color_in, everyone_is_each_frame, is_color }
 
 // A sample, and the number of frames that agree with it.
 data Choice { color: Color, agreeing: FrameCount }
@@ -18,9 +20,9 @@ data Choice { color: Color, agreeing: FrameCount }
 pub data Choices { colors: Colors, agreeing: Row }
 
 pub type Chooser<bits> {
-  tolerance: u16,
+  pub readonly tolerance: u16,
   // How far a stand-in's brightness may be from the median's.
-  window: u16,
+  pub readonly window: u16,
   selector: Selector<bits>,
   // The samples that agree with the latest choices.
   pub readonly agreeing: List<Plane>,
@@ -28,6 +30,8 @@ pub type Chooser<bits> {
 
 // `one_level` is a 255th of full brightness. It and `tolerance` are in the frames' units.
 pub fn Chooser.new<bits>(frames: FrameCount, tolerance: u16, one_level: u16) -> Chooser<bits> {
+  claim result.tolerance == tolerance and result.window == min(one_level, tolerance)
+
   Chooser {
     tolerance,
     window: min(one_level, tolerance),
@@ -36,16 +40,60 @@ pub fn Chooser.new<bits>(frames: FrameCount, tolerance: u16, one_level: u16) -> 
   }
 }
 
+// Whether a lane has this color, and the number of its samples that agree with it.
+pub spec fn Choices.has(self, lane: Lane, color: Color, samples: [Color], tolerance: Int) -> Bool {
+  is_color(@colors, lane, color)
+    and @agreeing[lane] == agreeing_with(samples, color, tolerance).size
+}
+
 pub simd fn Chooser.choose<bits>(edit self, samples: Samples<bits>) -> Choices {
+  claim @tolerance == old @tolerance and @window == old @window
+
+  // Each pixel's answer depends on its own samples, and not on the rest of the batch.
+  claim every k in 0..lanes {
+    color = choice(samples.of(k), @tolerance, @window)
+    result.has(k, color, samples.of(k), @tolerance)
+      and samples.among(@agreeing, k) == agreeing_with(samples.of(k), color, @tolerance)
+  }
+
+  prove every k in 0..lanes {
+    all = samples.of(k)
+    all.size == samples.frames
+      and all.has(rules.median(all))
+      and all.has(rules.stand_in(all, @window))
+      and all.has(choice(all, @tolerance, @window))
+  } by {
+    everyone_is_each_frame(samples, k)
+    choice_is_a_peer(samples.of(k), @tolerance, @window)
+  }
+
   medians = @poll(samples, @selector.medians(samples))
+  prove every k in 0..lanes {
+    medians.has(k, rules.median(samples.of(k)), samples.of(k), @tolerance)
+  }
+
   var fewest = medians.agreeing[0]
-  for k in 0..lanes { fewest = min(fewest, medians.agreeing[k]) }
+  for k in 0..lanes {
+    invariant every done in 0..k { fewest <= medians.agreeing[done] }
+
+    fewest = min(fewest, medians.agreeing[k])
+  }
+
   if fewest >= majority(samples.frames) { return medians }
 
   stand_ins = @poll(samples, @selector.stand_ins(samples, @window))
+  prove every k in 0..lanes {
+    stand_ins.has(k, rules.stand_in(samples.of(k), @window), samples.of(k), @tolerance)
+  }
+
   var colors = [zeros; 3]
   for k in 0..lanes {
+    invariant every done in 0..k {
+      is_color(colors, done, choice(samples.of(done), @tolerance, @window))
+    }
+
     Choice { color, .. } = better(medians.at(k), stand_ins.at(k), samples.frames, @window)
+    prove color == choice(samples.of(k), @tolerance, @window)
     (colors[0][k], colors[1][k], colors[2][k]) = (color.red, color.green, color.blue)
   }
 
@@ -67,6 +115,15 @@ fn Choice.is_doubtful(self, frames: FrameCount) -> Bool { @agreeing < majority(f
 // or darker within the window that it came from.
 fn better(median: Choice, stand_in: Choice, frames: FrameCount, window: u16) -> Choice {
   claim result == median or result == stand_in
+  claim result
+    == if 2 * median.agreeing <= frames
+        and stand_in.agreeing > median.agreeing
+        and not agrees(stand_in.color, median.color, window) {
+          stand_in
+        } else {
+          median
+        }
+
   claim result.agreeing >= median.agreeing
 
   // So `choose` can skip a batch with no doubts, and a pixel never depends on its neighbors.

@@ -2,12 +2,18 @@
 //
 // Samples are ordered by brightness, then red, then blue. Those three determine green, so only
 // equal colors tie, and the frames' order can't matter.
+part proofs/median
+
 import ./brightness { weigh }
-import ./color { green_for }
+import ./color { Color, green_for }
 import ./planes { Plane, Row, Values, count, group_frames, keep_near, lanes, row_of, zeros }
-import ./selection { break_tie, select }
+import ./planes { Lane, frames_of, has_frame, is_near, size_of, value_of }
+import ./rules { Order, is_within, luma, median, middle, peers_of, place, stand_in }
+import ./rules { median_is_its_own_peer, middle_exists, middle_is }
+import ./selection { break_tie, is_selection, select }
 import ./strip { FrameCount }
-import ./tile { Colors, Samples }
+import ./tile { Colors, Samples, is_color }
+import ./tile { among_counts, among_filters, among_has_size, everyone_is_each_frame, samples_fit }
 
 // Scratch space for selecting from a batch of pixels.
 pub type Selector<bits> {
@@ -25,14 +31,48 @@ pub fn Selector.new<bits>(frames: FrameCount) -> Selector<bits> {
   }
 }
 
+// Whether the selector has these samples' brightness, and that of each pixel's median.
+pub spec fn Selector.has_weighed<bits>(self, samples: Samples<bits>) -> Bool {
+  opaque
+
+  every k in 0..lanes {
+    is_key(samples, @brightness, k, :brightness)
+      and @median_brightness[k] == luma(median(samples.of(k)))
+  }
+}
+
 // Returns each pixel's median. Of the two middle samples of an even number, that's the darker.
 pub simd fn Selector.medians<bits>(edit self, samples: Samples<bits>) -> Colors {
+  claim every k in 0..lanes { is_color(result, k, median(samples.of(k))) }
+  claim @has_weighed(samples)
+
   weigh(samples.channel(0), samples.channel(1), samples.channel(2), edit @brightness)
+  prove every k in 0..lanes { is_key(samples, @brightness, k, :brightness) }
   @candidates.copy_from(samples.everyone)
   var ranks = [u32((samples.frames - 1) / 2); lanes]
+  spec start = Search { candidates: @candidates, ranks }
   brightness = select(@brightness, edit @candidates, edit ranks)
+  spec first = Search { candidates: @candidates, ranks }
   red = break_tie(samples.channel(0), edit @candidates, edit ranks)
+  spec second = Search { candidates: @candidates, ranks }
   blue = break_tie(samples.channel(2), edit @candidates, edit ranks)
+  spec third = Search { candidates: @candidates, ranks }
+  prove every k in 0..lanes {
+    color = median(samples.of(k))
+    brightness[k] == luma(color) and red[k] == color.red and blue[k] == color.blue
+  } by {
+    everyone_is_each_frame(samples, k)
+    among_has_size(samples, samples.everyone, k)
+    narrows_colors(samples, @brightness, k, :brightness, start, brightness[k], first)
+    narrows_colors(samples, samples.channel(0), k, :red, first, red[k], second)
+    narrows_colors(samples, samples.channel(2), k, :blue, second, blue[k], third)
+    finds_middle(
+      :by_brightness,
+      [start.at(samples, k), first.at(samples, k), second.at(samples, k), third.at(samples, k)],
+      [brightness[k], red[k], blue[k]],
+    )
+  }
+
   @median_brightness = brightness
   [red, row_of(k => green_for(brightness[k], red[k], blue[k])), blue]
 }
@@ -41,13 +81,40 @@ pub simd fn Selector.medians<bits>(edit self, samples: Samples<bits>) -> Colors 
 // brightness is within `window` of its median's. The window is in a channel's units. Call it after
 // `medians`, with the same samples.
 pub simd fn Selector.stand_ins<bits>(edit self, samples: Samples<bits>, window: u16) -> Colors {
+  claim if (old self).has_weighed(samples) {
+    every k in 0..lanes { is_color(result, k, stand_in(samples.of(k), window)) }
+  }
+
+  spec is_weighed = @has_weighed(samples)
   @candidates.copy_from(samples.everyone)
   keep_near(@brightness, @median_brightness, 256 * u32(window), edit @candidates)
   peers = count(@candidates)
-  var ranks = row_of(k => (peers[k] - 1) / 2), colors = [zeros; 3]
-  for channel in 0..3 {
-    colors[channel] = select(samples.channel(channel), edit @candidates, edit ranks)
+  var ranks = row_of(k => (peers[k] - 1) / 2)
+  spec start = Search { candidates: @candidates, ranks }
+  red = select(samples.channel(0), edit @candidates, edit ranks)
+  spec first = Search { candidates: @candidates, ranks }
+  green = select(samples.channel(1), edit @candidates, edit ranks)
+  spec second = Search { candidates: @candidates, ranks }
+  blue = select(samples.channel(2), edit @candidates, edit ranks)
+  spec third = Search { candidates: @candidates, ranks }
+  prove every k in 0..lanes {
+    if is_weighed {
+      is_color([red, green, blue], k, stand_in(samples.of(k), window))
+    }
+  } by {
+    if is_weighed {
+      unfold (old self).has_weighed(samples)
+      near_are_peers(samples, @brightness, k, @median_brightness[k], window, start.candidates)
+      narrows_colors(samples, samples.channel(0), k, :red, start, red[k], first)
+      narrows_colors(samples, samples.channel(1), k, :green, first, green[k], second)
+      narrows_colors(samples, samples.channel(2), k, :blue, second, blue[k], third)
+      finds_middle(
+        :by_channels,
+        [start.at(samples, k), first.at(samples, k), second.at(samples, k), third.at(samples, k)],
+        [red[k], green[k], blue[k]],
+      )
+    }
   }
 
-  colors
+  [red, green, blue]
 }

@@ -8,7 +8,7 @@ part proofs/samples
 
 import ./color { Color }
 import ./planes { Lane, Plane, Row, Values, group_frames, lanes, row_of, zeros }
-import ./planes { has_frame, size_of, sum_of, value_of }
+import ./planes { frames_of, has_frame, size_of, sum_of, value_of }
 import ./strip { FrameCount, Strip, block_frames, tile_bytes }
 
 // A tile has three rows of each frame, which makes three words for each lane.

@@ -111,3 +111,21 @@ pub proof fn among_sums<bits>(samples: Samples<bits>, set: [Plane], lane: Lane) 
   among_sums_channel(samples, set, lane, samples.channel(1), color => Int(color.green))
   among_sums_channel(samples, set, lane, samples.channel(2), color => Int(color.blue))
 }
+
+pub proof fn among_counts<bits>(
+  samples: Samples<bits>,
+  set: [Plane],
+  lane: Lane,
+  test: fn(Color) -> Bool,
+) {
+  claim samples.among(set, lane).count(test) == frames_of(set.size).count(frame => {
+    has_frame(set, lane, frame) and test(samples.color(lane, frame))
+  })
+
+  unfold samples.among(set, lane)
+  prove every frames in 0..=group_frames * set.size {
+    among_first(samples, set, lane, frames).count(test) == range_list(0, frames).count(frame => {
+      has_frame(set, lane, frame) and test(samples.color(lane, frame))
+    })
+  }
+}

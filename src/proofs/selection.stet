@@ -209,7 +209,7 @@ proof fn narrows<bits>(
   }
 }
 
-pub proof fn count_splits<T: Exact>(
+proof fn count_splits<T: Exact>(
   items: [T],
   whole: fn(T) -> Bool,
   one: fn(T) -> Bool,

@@ -2,6 +2,8 @@
 // followed by each pixel's red, green and blue, in rows from the top.
 must not panic
 
+import ./color { Color }
+
 pub type Side = Size where it >= 1
 pub type MaxValue = u16 where it >= 1
 
@@ -27,6 +29,26 @@ pub table Problem  | message: Str {
 
 const digits = ascii_set("0123456789")
 const whitespace = ascii_set(" \t\n\u{b}\u{c}\r")
+
+pub spec fn byte_at(bytes: [u8], at: Int) -> u8 {
+  if 0 <= at < bytes.size { bytes[at] } else { 0 }
+}
+
+// The color whose bytes begin here.
+pub spec fn color_from(bytes: [u8], at: Int, depth: Depth) -> Color {
+  match depth {
+    :one_byte => Color {
+      red: u16(byte_at(bytes, at)),
+      green: u16(byte_at(bytes, at + 1)),
+      blue: u16(byte_at(bytes, at + 2)),
+    }
+    :two_bytes => Color {
+      red: u16(256 * Int(byte_at(bytes, at)) + byte_at(bytes, at + 1)),
+      green: u16(256 * Int(byte_at(bytes, at + 2)) + byte_at(bytes, at + 3)),
+      blue: u16(256 * Int(byte_at(bytes, at + 4)) + byte_at(bytes, at + 5)),
+    }
+  }
+}
 
 pub fn Format.depth(self) -> Depth {
   if @max_value <= 255 { :one_byte } else { :two_bytes }

@@ -1,5 +1,6 @@
 // The same run of pixels from every frame, as they're stored in the files.
-import ./ppm { Depth }
+import ./color { Color }
+import ./ppm { Depth, color_from }
 
 // A tile has this much of each frame, which is three vectors and a whole number of pixels.
 pub const tile_bytes = 192
@@ -22,6 +23,20 @@ pub type Strip {
   pub readonly depth: Depth,
   pub readonly stride: Size,
   pub readonly bytes: List<u8>,
+}
+
+// The colors that the frames have at one of the strip's pixels.
+pub spec fn Strip.samples(self, pixel: Int) -> [Color] {
+  opaque
+
+  claim result.size == @frames
+  claim every frame in 0..@frames {
+    result[frame] == color_from(@bytes, frame * @stride + pixel * @depth.pixel_bytes, @depth)
+  }
+
+  range_list(0, @frames).map(frame => {
+    color_from(@bytes, frame * @stride + pixel * @depth.pixel_bytes, @depth)
+  })
 }
 
 // Makes a black strip that has `pixels` of each frame.

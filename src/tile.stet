@@ -4,16 +4,19 @@
 // pixel's samples in 32 frames. Each lane of a vector transposes its own square of 32 by 32 bits:
 // frame f's word is rotated left by f, each bit then moves to another word without changing its
 // place, and word b is rotated back by b. Moving the bits takes five rounds of blends.
-part proofs/samples
+part proofs/samples, proofs/tile
 
 import ./color { Color }
 import ./planes { Lane, Plane, Row, Values, group_frames, lanes, row_of, zeros }
-import ./planes { frames_of, has_frame, size_of, sum_of, value_of }
+import ./planes { frames_of, has_frame, number_in, same_bits, size_of, sum_of, value_of }
+import ./ppm { byte_at, color_from }
 import ./strip { FrameCount, Strip, block_frames, tile_bytes }
 
 // A tile has three rows of each frame, which makes three words for each lane.
 const thirds = 3
 const blocks_in_group = group_frames / block_frames
+
+type Block = Int where 0 <= it < blocks_in_group
 
 // How many frames ahead the strip is fetched. The processor can't follow hundreds of streams.
 const prefetch_frames = 16
@@ -30,6 +33,7 @@ pub type Tile<bits> {
   halfway: List<[[Plane; 8]; thirds]>,
 }
   claim is_everyone(@everyone, @frames)
+  claim @values.size == 3 * batches(bits) * @everyone.size
 
 // The samples of one batch of pixels.
 pub type Samples<bits> {
@@ -95,8 +99,6 @@ pub inline fn Samples.channel<bits>(self, channel: Size) -> [Values<bits>] {
 pub inline fn batches(bits: Size) -> Size { 32 / bits }
 
 pub fn Tile.new<bits>(frames: FrameCount) -> Tile<bits> {
-  claim result.frames == frames and result.values.size == 3 * batches(bits) * result.everyone.size
-
   groups = frames.ceil_div(group_frames)
   everyone = List.filled_by(groups, group => {
     [u32((1 << min(frames - group * group_frames, group_frames)) - 1); lanes]
@@ -126,24 +128,59 @@ pub simd fn Tile.load<bits>(edit self, strip: Strip, first_pixel: Size) {
   require strip.frames == @frames, 8 * strip.depth.channel_bytes == bits
   require first_pixel < strip.pixels, first_pixel % (lanes * batches(bits)) == 0
 
+  // Each pixel has just the frames' colors, whatever the strip's padding or the tile held before.
+  claim every batch in 0..batches(bits) {
+    every k in 0..lanes {
+      @samples(batch).of(k) == strip.samples(first_pixel + k * batches(bits) + batch)
+    }
+  }
+
   (groups, stride) = (@everyone.size, strip.stride)
   bytes = strip.bytes[first_pixel * strip.depth.pixel_bytes..]
+  spec source = Source { bytes, stride, frames: strip.frames, groups }
   edit halfway = @halfway[..blocks_in_group]
   for group in 0..groups {
+    invariant @values.size == 3 * batches(bits) * groups
+    invariant is_loaded(@values, source, group, 0, 0)
+
     for block in 0..blocks_in_group {
+      invariant every done in 0..block { has_block(halfway[done], source, group, done) }
+
       first_frame = group * group_frames + block * block_frames
       if first_frame >= strip.frames { break }
       transpose_bits(bytes[first_frame * stride..], stride, block, edit halfway[block])
+      proof block_is_in_strip(halfway[block], source, group, block)
     }
 
+    prove every block in 0..blocks_in_group { has_block(halfway[block], source, group, block) }
     for bit in 0..8 {
+      invariant @values.size == 3 * batches(bits) * groups
+      invariant is_loaded(@values, source, group, bit, 0)
+
       planes = transpose_bytes(halfway, bit)
       for column in 0..4 * thirds {
+        invariant @values.size == 3 * batches(bits) * groups
+        invariant is_loaded(@values, source, group, bit, column)
+
+        spec before = @values
+
         // A value of two bytes has its high byte first.
         place = if bits == 16 and column % 2 == 0 { bit + 8 } else { bit }
         @values[column / (bits / 8) * groups + group][place] = gather(planes, column)
+        proof {
+          gathers_column(halfway, planes, gather(planes, column), source, group, bit, column)
+          loads_plane(before, @values, gather(planes, column), source, group, bit, column)
+        }
       }
     }
+  }
+
+  prove every batch in 0..batches(bits) {
+    every k in 0..lanes {
+      @samples(batch).of(k) == strip.samples(first_pixel + k * batches(bits) + batch)
+    }
+  } by {
+    has_pixel(@samples(batch), @values, source, strip, first_pixel, batch, k)
   }
 }
 
@@ -151,14 +188,21 @@ pub simd fn Tile.load<bits>(edit self, strip: Strip, first_pixel: Size) {
 inline fn transpose_bits(
   bytes: [u8],
   stride: Size,
-  block: Size,
+  block: Block,
   edit halfway: [[Plane; 8]; thirds],
 ) {
   require bytes.size >= (block_frames - 1) * stride + tile_bytes
+  claim every third in 0..thirds { has_third(halfway[third], bytes, stride, block, third) }
 
   for third in 0..thirds {
+    invariant every done in 0..third { has_third(halfway[done], bytes, stride, block, done) }
+
     var rows = [zeros; 8]
     for frame in 0..block_frames {
+      invariant every done in 0..frame {
+        is_turned(rows[(8 - done) % 8], bytes, done * stride + 64 * third, 8 * block + done)
+      }
+
       at = frame * stride + 64 * third
       bytes.prefetch(at + prefetch_frames * stride)
       turn = block * block_frames + frame
@@ -167,7 +211,16 @@ inline fn transpose_bits(
 
     // Stored all at once, the planes would take a trip through the stack.
     moved = blend(blend(blend(rows, 1, 0xaaaa_aaaa), 2, 0xcccc_cccc), 4, 0xf0f0_f0f0)
-    for bit in 0..8 { halfway[third][bit] = moved[bit] }
+    proof sorts_bits(rows, moved, bytes, stride, block, third)
+    spec before = halfway
+    for bit in 0..8 {
+      invariant every done in 0..third { halfway[done] == before[done] }
+      invariant every done in 0..bit { halfway[third][done] == moved[done] }
+
+      halfway[third][bit] = moved[bit]
+    }
+
+    prove halfway[third] == moved
   }
 }
 
@@ -175,16 +228,29 @@ inline fn transpose_bits(
 // each byte of a word.
 inline fn transpose_bytes(halfway: [[[Plane; 8]; thirds]], bit: Size) -> [[Plane; 4]; thirds] {
   require halfway.size == blocks_in_group, bit < 8
+  claim every third in 0..thirds { has_bytes(result[third], halfway, bit, third) }
 
   var planes = [[zeros; 4]; thirds]
   for third in 0..thirds {
+    invariant every done in 0..third { has_bytes(planes[done], halfway, bit, done) }
+
     var rows = [zeros; 4]
     for block in 0..blocks_in_group { rows[(4 - block) % 4] = halfway[block][third][bit] }
     paired = blend(rows, 1, u32(0xff00_ff00).rotate_left(bit))
     moved = blend(paired, 2, u32(0xffff_0000).rotate_left(bit))
+    spec before = planes
     for byte in 0..4 {
+      invariant every done in 0..third { planes[done] == before[done] }
+      invariant every done in 0..byte {
+        every k in 0..lanes {
+          planes[third][done][k] == moved[done][k].rotate_right(8 * done + bit)
+        }
+      }
+
       planes[third][byte] = row_of(k => moved[byte][k].rotate_right(8 * byte + bit))
     }
+
+    proof joins_blocks(halfway, rows, paired, moved, planes[third], bit, third)
   }
 
   planes
@@ -192,8 +258,17 @@ inline fn transpose_bytes(halfway: [[[Plane; 8]; thirds]], bit: Size) -> [[Plane
 
 // Moves the bits that `mask` has to the row that's `distance` further on, around the end.
 inline fn blend<n>(rows: [Row; n], distance: Size, mask: u32) -> [Row; n] {
+  require distance <= n
+  claim is_blend(rows, distance, mask, result)
+
   var blended = [zeros; n]
   for i in 0..n {
+    invariant every done in 0..i {
+      every k in 0..lanes {
+        blended[done][k] == (rows[(done + n - distance) % n][k] & mask) | (rows[done][k] & ~mask)
+      }
+    }
+
     blended[i] = row_of(k => (rows[(i + n - distance) % n][k] & mask) | (rows[i][k] & ~mask))
   }
 
@@ -203,6 +278,9 @@ inline fn blend<n>(rows: [Row; n], distance: Size, mask: u32) -> [Row; n] {
 // Gives each lane three words in a row, which are 12 bytes of whole pixels. Returns the plane for
 // one of those bytes, so all of its lanes have the same channel.
 inline fn gather(planes: [[Plane; 4]; thirds], column: Size) -> Plane {
+  require column < 4 * thirds
+  claim is_gathered(planes, column, result)
+
   row_of(k => {
     word = thirds * k + column / 4
     planes[word / lanes][column % 4][word % lanes]

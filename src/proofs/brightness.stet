@@ -141,14 +141,6 @@ proof fn weighing_starts<bits>(
   }
 }
 
-proof fn same_bits(a: u32, b: u32, bits: Int) {
-  require 0 <= bits <= 24, a < 1 << bits, b < 1 << bits
-  require every bit in 0..bits { has_bit(a, bit) == has_bit(b, bit) }
-  claim a == b
-
-  prove every bit in 0..32 { has_bit(a, bit) == has_bit(b, bit) }
-}
-
 proof fn weighing_ends<bits>(
   red: Values<bits>,
   green: Values<bits>,

@@ -249,3 +249,11 @@ proof fn low_sum_ends<bits>(values: [Values<bits>], set: [Plane], lane: Lane) {
     })
   }
 }
+
+pub proof fn same_bits(a: u32, b: u32, bits: Int) {
+  require 0 <= bits <= 24, a < 1 << bits, b < 1 << bits
+  require every bit in 0..bits { has_bit(a, bit) == has_bit(b, bit) }
+  claim a == b
+
+  prove every bit in 0..32 { has_bit(a, bit) == has_bit(b, bit) }
+}

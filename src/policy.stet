@@ -1,6 +1,7 @@
 // What the photographer asks for, and what the map says about a pixel.
 import ./color { Color }
 import ./ppm { MaxValue }
+import ./rules { mark_for }
 import ./strip { FrameCount }
 
 pub type Mode =
@@ -33,6 +34,7 @@ pub fn Policy.tolerance_for(self, max_value: MaxValue) -> u16 {
 // A pixel is red if too few frames agree. Otherwise it's gray: the more disagree, the lighter.
 pub fn Policy.map_color(self, agreeing: FrameCount, frames: FrameCount) -> Color {
   require agreeing <= frames
+  claim result == mark_for(agreeing, frames, self)
   claim (result == flag) == (agreeing < @min_agreeing)
   claim result == flag or result.red == result.green == result.blue
 

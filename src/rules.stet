@@ -177,7 +177,18 @@ pub proof fn outliers_never_tint(samples: [Color], policy: Policy, top: u16) {
   spec tolerance = tolerance_of(policy, top)
   claim agrees(picture_pixel(samples, policy, top), chosen(samples, policy, top), tolerance)
 
-  choice_is_a_peer(samples, tolerance, min(Int(top) / 255, tolerance))
-  sample_agrees_with_itself(samples, chosen(samples, policy, top), tolerance)
+  some_sample_agrees(samples, policy, top)
   average_agrees(inliers(samples, policy, top), chosen(samples, policy, top), tolerance)
+}
+
+// No channel of the picture is above a limit that all of the samples keep to.
+pub proof fn picture_stays_in_range(samples: [Color], policy: Policy, top: u16, limit: Int) {
+  spec black = Color { red: 0, green: 0, blue: 0 }
+
+  require samples.size > 0, every sample in samples { agrees(sample, black, limit) }
+
+  claim agrees(picture_pixel(samples, policy, top), black, limit)
+
+  some_sample_agrees(samples, policy, top)
+  average_agrees(inliers(samples, policy, top), black, limit)
 }

@@ -1,17 +1,41 @@
 // Turns a strip of every frame into the same strip of the picture and of the map.
+part proofs/stack
+
 import ./agreement
 import ./choice { Choices, Chooser }
 import ./color { Color }
-import ./planes { lanes, zeros }
+import ./planes { Lane, lanes, zeros }
 import ./policy { Policy, flag }
-import ./ppm { MaxValue }
+import ./ppm { Depth, MaxValue, color_from }
+import ./rules
+import ./rules { inliers, map_pixel, mark_for, picture_pixel, picture_stays_in_range }
 import ./strip { Strip, tile_bytes }
-import ./tile { Tile, batches, color_at }
+import ./tile { Tile, batches, color_at, color_in, is_color }
 
 // The picture's and the map's pixels, as their files store them, and how many are flagged.
 pub data Stacked { picture: List<u8>, map: List<u8>, flagged: Size }
 
+// Each pixel's bytes are what src/rules.stet makes of that pixel's samples, and there are no
+// others.
+pub spec fn Stacked.is_made_of(self, strip: Strip, top: u16, policy: Policy) -> Bool {
+  @picture.size == strip.pixels * strip.depth.pixel_bytes
+    and @map.size == strip.pixels * 3
+    and @flagged == flags_in(strip, top, policy, strip.pixels)
+    and every pixel in 0..strip.pixels {
+      color_from(@picture, pixel * strip.depth.pixel_bytes, strip.depth)
+          == picture_pixel(strip.samples(pixel), policy, top)
+        and color_from(@map, pixel * 3, :one_byte) == map_pixel(strip.samples(pixel), policy, top)
+    }
+}
+
+// How many of a strip's first few pixels should be flagged.
+pub spec fn flags_in(strip: Strip, top: u16, policy: Policy, pixels: Int) -> Int {
+  range_list(0, pixels).count(pixel => map_pixel(strip.samples(pixel), policy, top) == flag)
+}
+
 pub fn stack(strip: Strip, max_value: MaxValue, policy: Policy) -> Stacked {
+  claim result.is_made_of(strip, max_value, policy)
+
   match strip.depth {
     :one_byte => stack_tiles<8>(strip, max_value, policy)
     :two_bytes => stack_tiles<16>(strip, max_value, policy)
@@ -25,9 +49,14 @@ const spare_bytes = 2
 // This isn't `simd`, so that the large vector loops aren't all inlined into it, which makes them
 // slow to compile.
 fn stack_tiles<bits>(strip: Strip, max_value: MaxValue, policy: Policy) -> Stacked {
+  proved require strip.depth == depth_of(bits)
+  claim result.is_made_of(strip, max_value, policy)
+
+  spec job = Job { strip, top: max_value, policy }
   var tile = Tile.new<bits>(strip.frames)
   var chooser = Chooser.new<bits>(strip.frames, policy.tolerance_for(max_value), max_value / 255)
   marks = List.filled_by(strip.frames, index => word_of(policy.map_color(index + 1, strip.frames)))
+  prove are_marks(marks, job)
   tile_pixels = lanes * batches(bits)
   padded_pixels = strip.pixels.round_up(tile_pixels)
   var stacked = Stacked {
@@ -37,21 +66,46 @@ fn stack_tiles<bits>(strip: Strip, max_value: MaxValue, policy: Policy) -> Stack
   }
 
   var finished = [Choices { colors: [zeros; 3], agreeing: zeros }; 32 / bits]
-  for first_pixel in 0..strip.pixels by tile_pixels {
+  for index in 0..padded_pixels / tile_pixels {
+    invariant stacked.picture.size == padded_pixels * (3 * bits / 8) + spare_bytes
+    invariant stacked.map.size == padded_pixels * 3 + spare_bytes
+    invariant chooser.tolerance == rules.tolerance_of(policy, max_value)
+    invariant chooser.window == min(max_value / 255, chooser.tolerance)
+    invariant has_pixels<bits>(stacked, job, index * tile_pixels)
+
+    first_pixel = index * tile_pixels
     tile.load(strip, first_pixel)
     for batch in 0..batches(bits) {
+      invariant chooser.tolerance == rules.tolerance_of(policy, max_value)
+      invariant chooser.window == min(max_value / 255, chooser.tolerance)
+      invariant every done in 0..batch {
+        every k in 0..lanes {
+          is_finished(finished[done], k, job, first_pixel + k * batches(bits) + done)
+        }
+      }
+
       samples = tile.samples(batch)
       finished[batch] = chooser.choose(samples)
       if policy.mode is :mean {
         finished[batch].colors = agreement.mean(samples, chooser.agreeing)
       }
+
+      prove every k in 0..lanes {
+        is_finished(finished[batch], k, job, first_pixel + k * batches(bits) + batch)
+      } by {
+        prove samples.of(k) == strip.samples(first_pixel + k * batches(bits) + batch)
+      }
     }
 
+    spec before = stacked
     stacked.put_tile<bits>(first_pixel, strip.pixels - first_pixel, finished, marks)
+    proof adds_tile<bits>(before, stacked, job, first_pixel, finished, marks)
   }
 
+  spec padded = stacked
   stacked.picture.truncate(strip.pixels * strip.depth.pixel_bytes)
   stacked.map.truncate(strip.pixels * 3)
+  proof drops_padding<bits>(padded, stacked, job, padded_pixels)
   stacked
 }
 
@@ -64,15 +118,27 @@ simd fn Stacked.put_tile<bits>(
   finished: [Choices; 32 / bits],
   marks: [u32],
 ) {
+  claim is_put<bits>(old self, self, first_pixel, pixels_left, finished, marks)
+
   edit picture = @picture[first_pixel * 3 * bits / 8..][..tile_bytes + spare_bytes]
   edit map = @map[first_pixel * 3..][..3 * lanes * batches(bits) + spare_bytes]
   var flagged = 0
   for k in 0..lanes {
+    invariant are_stored<bits>(picture, map, finished, marks, k * batches(bits))
+    invariant flagged == flags_among(finished, marks, min(k * batches(bits), pixels_left))
+
     for batch in 0..batches(bits) {
+      spec done = k * batches(bits) + batch
+
+      invariant are_stored<bits>(picture, map, finished, marks, done)
+      invariant flagged == flags_among(finished, marks, min(done, pixels_left))
+
+      spec (old_picture, old_map) = (picture, map)
       pixel = k * batches(bits) + batch
       put_pixel<bits>(edit picture, pixel, color_at(finished[batch].colors, k))
       mark = marks[Int(finished[batch].agreeing[k]) - 1]
-      map.store_le32(3 * pixel, mark)
+      put_word(edit map, pixel, mark)
+      proof stores_pixel<bits>(old_picture, old_map, picture, map, finished, marks, pixel)
       flagged += Int((mark == word_of(flag)) & (pixel < pixels_left))
     }
   }
@@ -81,15 +147,25 @@ simd fn Stacked.put_tile<bits>(
 }
 
 inline fn put_pixel<bits>(edit raster: [u8], pixel: Size, color: Color) {
+  claim is_added(old raster, raster, pixel * (3 * bits / 8), depth_of(bits), color)
+
   if bits == 8 {
-    raster.store_le32(3 * pixel, word_of(color))
+    put_word(edit raster, pixel, word_of(color))
   } else {
     word = (u64(color.red) << 48) | (u64(color.green) << 32) | (u64(color.blue) << 16)
     raster.store_be64(6 * pixel, word)
   }
 }
 
+inline fn put_word(edit raster: [u8], pixel: Size, word: u32) {
+  claim is_added(old raster, raster, 3 * pixel, :one_byte, color_of(word))
+
+  raster.store_le32(3 * pixel, word)
+}
+
 // Returns the bytes of an 8-bit color, with red lowest.
 inline fn word_of(color: Color) -> u32 {
+  claim if fits(color, :one_byte) { color_of(result) == color and result < 1 << 24 }
+
   u32(color.red) | (u32(color.green) << 8) | (u32(color.blue) << 16)
 }

@@ -118,7 +118,16 @@ pub fn Tile.new<bits>(frames: FrameCount) -> Tile<bits> {
   }
 }
 
+// The colors of all the samples of the pixel in this batch and lane.
+pub spec fn Tile.of<bits>(self, batch: Int, lane: Lane) -> [Color] {
+  opaque
+
+  if 0 <= batch < batches(bits) { batch_of(self, batch).of(lane) } else { [] }
+}
+
 pub inline fn Tile.samples<bits>(self, batch: Size) -> Samples<bits> {
+  claim every k in 0..lanes { result.of(k) == @of(batch, k) }
+
   size = 3 * @everyone.size
   Samples { frames: @frames, everyone: @everyone, values: @values[batch * size..][..size] }
 }
@@ -131,7 +140,7 @@ pub simd fn Tile.load<bits>(edit self, strip: Strip, first_pixel: Size) {
   // Each pixel has just the frames' colors, whatever the strip's padding or the tile held before.
   claim every batch in 0..batches(bits) {
     every k in 0..lanes {
-      @samples(batch).of(k) == strip.samples(first_pixel + k * batches(bits) + batch)
+      @of(batch, k) == strip.samples(first_pixel + k * batches(bits) + batch)
     }
   }
 
@@ -177,7 +186,7 @@ pub simd fn Tile.load<bits>(edit self, strip: Strip, first_pixel: Size) {
 
   prove every batch in 0..batches(bits) {
     every k in 0..lanes {
-      @samples(batch).of(k) == strip.samples(first_pixel + k * batches(bits) + batch)
+      @of(batch, k) == strip.samples(first_pixel + k * batches(bits) + batch)
     }
   } by {
     has_pixel(@samples(batch), @values, source, strip, first_pixel, batch, k)

@@ -230,3 +230,13 @@ proof fn average_agrees(samples: [Color], color: Color, tolerance: Int) {
   channel_agrees(samples, sample => Int(sample.green), color.green, tolerance)
   channel_agrees(samples, sample => Int(sample.blue), color.blue, tolerance)
 }
+
+pub proof fn some_sample_agrees(samples: [Color], policy: Policy, top: u16) {
+  require samples.size > 0
+  claim samples.has(chosen(samples, policy, top))
+  claim 1 <= inliers(samples, policy, top).size <= samples.size
+
+  tolerance = tolerance_of(policy, top)
+  choice_is_a_peer(samples, tolerance, min(Int(top) / 255, tolerance))
+  sample_agrees_with_itself(samples, chosen(samples, policy, top), tolerance)
+}

@@ -439,6 +439,17 @@ proof fn has_value<bits>(values: [Values<bits>], source: Source, index: Int, k: 
   same_bits(number_in(planes, k, slot, bits), source.value(bits, frame, k, index), bits)
 }
 
+spec fn batch_of<bits>(tile: Tile<bits>, batch: Int) -> Samples<bits> {
+  require 0 <= batch < 32 / bits
+
+  size = 3 * tile.everyone.size
+  Samples {
+    frames: tile.frames,
+    everyone: tile.everyone,
+    values: tile.values[batch * size..][..size],
+  }
+}
+
 proof fn has_color<bits>(
   samples: Samples<bits>,
   values: [Values<bits>],

@@ -1,0 +1,278 @@
+// Why the stores, which overlap, leave each pixel's own bytes in its place.
+part of stack
+
+spec data Job { strip: Strip, top: u16, policy: Policy }
+
+spec fn depth_of(bits: Int) -> Depth {
+  if bits == 8 { :one_byte } else { :two_bytes }
+}
+
+spec fn fits(color: Color, depth: Depth) -> Bool {
+  depth is :two_bytes or (color.red < 256 and color.green < 256 and color.blue < 256)
+}
+
+// The color in a word's three lowest bytes.
+spec fn color_of(word: u32) -> Color {
+  Color { red: u16(word & 255), green: u16((word >> 8) & 255), blue: u16((word >> 16) & 255) }
+}
+
+// The color was stored at `at`, and the bytes before it were left alone.
+spec fn is_added(before: [u8], after: [u8], at: Int, depth: Depth, color: Color) -> Bool {
+  after.size == before.size
+    and 0 <= at <= after.size - depth.pixel_bytes
+    and (every i in 0..at { after[i] == before[i] })
+    and (not fits(color, depth) or color_from(after, at, depth) == color)
+}
+
+// The color and the mark that a tile's batches have for one of its pixels.
+spec fn color_for(finished: [Choices], pixel: Int) -> Color {
+  opaque
+
+  if finished.size == 0 or pixel < 0 or pixel / finished.size >= lanes { return flag }
+  color_in(finished[pixel % finished.size].colors, pixel / finished.size)
+}
+
+spec fn word_for(finished: [Choices], marks: [u32], pixel: Int) -> u32 {
+  opaque
+
+  if finished.size == 0 or pixel < 0 or pixel / finished.size >= lanes { return 0 }
+  agreeing = finished[pixel % finished.size].agreeing[pixel / finished.size]
+  if 1 <= agreeing <= marks.size { marks[Int(agreeing) - 1] } else { 0 }
+}
+
+spec fn flags_among(finished: [Choices], marks: [u32], pixels: Int) -> Int {
+  claim 0 <= result <= max(pixels, 0)
+
+  if pixels <= 0 { return 0 }
+  flags_among(finished, marks, pixels - 1) + Int(word_for(finished, marks, pixels - 1) == 255)
+}
+
+// These bytes begin with a tile's first few pixels.
+spec fn are_stored<bits>(
+  picture: [u8],
+  map: [u8],
+  finished: [Choices],
+  marks: [u32],
+  pixels: Int,
+) -> Bool {
+  opaque
+
+  every pixel in 0..pixels {
+    color = color_for(finished, pixel)
+    (not fits(color, depth_of(bits))
+        or color_from(picture, pixel * (3 * bits / 8), depth_of(bits)) == color)
+      and color_from(map, pixel * 3, :one_byte) == color_of(word_for(finished, marks, pixel))
+  }
+}
+
+proof fn same_bytes(a: [u8], at: Int, b: [u8], b_at: Int, depth: Depth) {
+  require 0 <= at <= a.size - depth.pixel_bytes, 0 <= b_at <= b.size - depth.pixel_bytes
+  require every i in 0..depth.pixel_bytes { a[at + i] == b[b_at + i] }
+  claim color_from(a, at, depth) == color_from(b, b_at, depth)
+
+  prove a[at] == b[b_at] and a[at + 1] == b[b_at + 1] and a[at + 2] == b[b_at + 2]
+
+  if depth is :two_bytes {
+    prove a[at + 3] == b[b_at + 3] and a[at + 4] == b[b_at + 4] and a[at + 5] == b[b_at + 5]
+  }
+}
+
+proof fn stores_pixel<bits>(
+  old_picture: [u8],
+  old_map: [u8],
+  picture: [u8],
+  map: [u8],
+  finished: [Choices],
+  marks: [u32],
+  pixel: Size,
+) {
+  spec (size, depth) = (3 * bits / 8, depth_of(bits))
+
+  require are_stored<bits>(old_picture, old_map, finished, marks, pixel)
+  require is_added(old_picture, picture, pixel * size, depth, color_for(finished, pixel))
+  require is_added(old_map, map, pixel * 3, :one_byte, color_of(word_for(finished, marks, pixel)))
+
+  claim are_stored<bits>(picture, map, finished, marks, pixel + 1)
+
+  unfold are_stored<bits>(old_picture, old_map, finished, marks, pixel)
+  prove every done in 0..pixel {
+    color_from(picture, done * size, depth) == color_from(old_picture, done * size, depth)
+      and color_from(map, done * 3, :one_byte) == color_from(old_map, done * 3, :one_byte)
+  } by {
+    same_bytes(picture, done * size, old_picture, done * size, depth)
+    same_bytes(map, done * 3, old_map, done * 3, :one_byte)
+  }
+}
+
+// What `put_tile` does.
+spec fn is_put<bits>(
+  before: Stacked,
+  after: Stacked,
+  first_pixel: Size,
+  pixels_left: Size,
+  finished: [Choices],
+  marks: [u32],
+) -> Bool {
+  (start, map_start, pixels) = (first_pixel * (3 * bits / 8), first_pixel * 3, 512 / bits)
+  after.picture.size == before.picture.size
+    and after.map.size == before.map.size
+    and start + 194 <= after.picture.size
+    and map_start + 3 * pixels + 2 <= after.map.size
+    and after.picture[..start] == before.picture[..start]
+    and after.map[..map_start] == before.map[..map_start]
+    and after.flagged == before.flagged + flags_among(finished, marks, min(pixels, pixels_left))
+    and are_stored<bits>(
+      after.picture[start..][..194],
+      after.map[map_start..][..3 * pixels + 2],
+      finished,
+      marks,
+      pixels,
+    )
+}
+
+spec fn are_marks(marks: [u32], job: Job) -> Bool {
+  marks.size == job.strip.frames and every index in 0..marks.size {
+    marks[index] < 1 << 24 and color_of(marks[index]) == mark_for(index + 1, marks.size, job.policy)
+  }
+}
+
+// A lane has the answer for one of the strip's pixels.
+spec fn is_finished(choices: Choices, lane: Lane, job: Job, pixel: Int) -> Bool {
+  samples = job.strip.samples(pixel)
+  is_color(choices.colors, lane, picture_pixel(samples, job.policy, job.top))
+    and choices.agreeing[lane] == inliers(samples, job.policy, job.top).size
+}
+
+spec fn has_pixel<bits>(stacked: Stacked, job: Job, pixel: Int) -> Bool {
+  samples = job.strip.samples(pixel)
+  color_from(stacked.picture, pixel * (3 * bits / 8), depth_of(bits))
+      == picture_pixel(samples, job.policy, job.top)
+    and color_from(stacked.map, pixel * 3, :one_byte) == map_pixel(samples, job.policy, job.top)
+}
+
+// The first few pixels are done. Any past the end of the strip are stored, but not counted.
+spec fn has_pixels<bits>(stacked: Stacked, job: Job, pixels: Int) -> Bool {
+  opaque
+
+  stacked.flagged == flags_in(job.strip, job.top, job.policy, min(pixels, job.strip.pixels))
+    and every pixel in 0..pixels { has_pixel<bits>(stacked, job, pixel) }
+}
+
+proof fn finished_pixel<bits>(
+  job: Job,
+  first_pixel: Size,
+  finished: [Choices],
+  marks: [u32],
+  pixel: Int,
+) {
+  spec (batches, samples) = (32 / bits, job.strip.samples(first_pixel + pixel))
+
+  require finished.size == batches, 0 <= pixel < 512 / bits, are_marks(marks, job)
+  require job.strip.depth == depth_of(bits)
+  require is_finished(finished[pixel % batches], pixel / batches, job, first_pixel + pixel)
+
+  claim color_for(finished, pixel) == picture_pixel(samples, job.policy, job.top)
+  claim fits(color_for(finished, pixel), depth_of(bits))
+  claim color_of(word_for(finished, marks, pixel)) == map_pixel(samples, job.policy, job.top)
+  claim (word_for(finished, marks, pixel) == 255)
+    == (map_pixel(samples, job.policy, job.top) == flag)
+
+  unfold color_for(finished, pixel)
+  unfold word_for(finished, marks, pixel)
+  rules.some_sample_agrees(samples, job.policy, job.top)
+  if bits == 8 { picture_stays_in_range(samples, job.policy, job.top, 255) }
+  word = word_for(finished, marks, pixel)
+  prove word < 1 << 24
+  prove (word == 255) == (color_of(word) == flag)
+}
+
+proof fn adds_tile<bits>(
+  before: Stacked,
+  after: Stacked,
+  job: Job,
+  first_pixel: Size,
+  finished: [Choices],
+  marks: [u32],
+) {
+  spec (batches, pixels, size, depth) = (32 / bits, 512 / bits, 3 * bits / 8, depth_of(bits))
+
+  require finished.size == batches, are_marks(marks, job), first_pixel < job.strip.pixels
+  require job.strip.depth == depth, has_pixels<bits>(before, job, first_pixel)
+  require is_put<bits>(before, after, first_pixel, job.strip.pixels - first_pixel, finished, marks)
+  require every batch in 0..batches {
+    every k in 0..lanes {
+      is_finished(finished[batch], k, job, first_pixel + k * batches + batch)
+    }
+  }
+
+  claim has_pixels<bits>(after, job, first_pixel + pixels)
+
+  unfold has_pixels<bits>(before, job, first_pixel)
+  picture = after.picture[first_pixel * size..][..194]
+  map = after.map[first_pixel * 3..][..3 * pixels + 2]
+  unfold are_stored<bits>(picture, map, finished, marks, pixels)
+  prove every pixel in 0..pixels {
+    is_finished(finished[pixel % batches], pixel / batches, job, first_pixel + pixel)
+  } by {
+    prove pixel == pixel / batches * batches + pixel % batches
+  }
+
+  prove every pixel in 0..first_pixel + pixels { has_pixel<bits>(after, job, pixel) } by {
+    if pixel < first_pixel {
+      prove has_pixel<bits>(before, job, pixel)
+      same_bytes(after.picture, pixel * size, before.picture, pixel * size, depth)
+      same_bytes(after.map, pixel * 3, before.map, pixel * 3, :one_byte)
+    } else {
+      at = pixel - first_pixel
+      finished_pixel<bits>(job, first_pixel, finished, marks, at)
+      same_bytes(after.picture, pixel * size, picture, at * size, depth)
+      same_bytes(after.map, pixel * 3, map, at * 3, :one_byte)
+    }
+  }
+
+  counts_flags<bits>(job, first_pixel, finished, marks, min(pixels, job.strip.pixels - first_pixel))
+}
+
+proof fn counts_flags<bits>(
+  job: Job,
+  first_pixel: Size,
+  finished: [Choices],
+  marks: [u32],
+  pixels: Int,
+) {
+  spec batches = 32 / bits
+
+  require finished.size == batches, 0 <= pixels <= 512 / bits, are_marks(marks, job)
+  require job.strip.depth == depth_of(bits)
+  require every pixel in 0..512 / bits {
+    is_finished(finished[pixel % batches], pixel / batches, job, first_pixel + pixel)
+  }
+
+  claim flags_in(job.strip, job.top, job.policy, first_pixel + pixels)
+    == flags_in(job.strip, job.top, job.policy, first_pixel) + flags_among(finished, marks, pixels)
+
+  if pixels > 0 {
+    counts_flags<bits>(job, first_pixel, finished, marks, pixels - 1)
+    finished_pixel<bits>(job, first_pixel, finished, marks, pixels - 1)
+  }
+}
+
+proof fn drops_padding<bits>(padded: Stacked, stacked: Stacked, job: Job, pixels: Int) {
+  spec (strip, size) = (job.strip, 3 * bits / 8)
+
+  require strip.depth == depth_of(bits),
+    pixels >= strip.pixels,
+    has_pixels<bits>(padded, job, pixels)
+  require padded.picture.size >= pixels * size, padded.map.size >= pixels * 3
+  require stacked.picture == padded.picture[..strip.pixels * size]
+  require stacked.map == padded.map[..strip.pixels * 3], stacked.flagged == padded.flagged
+
+  claim stacked.is_made_of(strip, job.top, job.policy)
+
+  unfold has_pixels<bits>(padded, job, pixels)
+  prove every pixel in 0..strip.pixels { has_pixel<bits>(stacked, job, pixel) } by {
+    prove has_pixel<bits>(padded, job, pixel)
+    same_bytes(stacked.picture, pixel * size, padded.picture, pixel * size, depth_of(bits))
+    same_bytes(stacked.map, pixel * 3, padded.map, pixel * 3, :one_byte)
+  }
+}

@@ -1,16 +1,36 @@
 // The frames on disk. Their files stay open if the system's limit on open files has room. The rest
 // are opened for each read, which is slower, so that limit doesn't limit the number of frames.
+part proofs/frames
+
 import cores
 import io
 import unix
 import ./ppm
-import ./ppm { Format, Header }
+import ./color { Color }
+import ./ppm { Depth, Format, Header, color_from }
 import ./strip { FrameCount, Strip }
 
 // The first frame's format is every frame's.
 pub type Frames { pub readonly format: Format, pub readonly count: FrameCount, files: List<Frame> }
+  claim @files.size == @count
+  claim every frame in @files { frame.header.format == @format }
 
 type Frame { path: Path, stat: io.Stat, header: Header, kept_open: io.File? }
+  claim if @kept_open is some(file) { file.name == @path.display() }
+
+pub spec fn Frames.name(self, index: Int) -> [u8] {
+  require 0 <= index < @count
+
+  @files[index].path.display()
+}
+
+// The color that a frame has at one of its pixels, if this is what its file holds.
+pub spec fn Frames.color(self, index: Int, contents: [u8], pixel: Int) -> Color {
+  require 0 <= index < @count
+
+  depth = @format.depth()
+  color_from(contents, @files[index].header.size + pixel * depth.pixel_bytes, depth)
+}
 
 // A file that could be read, but can't be used.
 pub data BadFrame { name: Text, reason: Text }
@@ -31,9 +51,19 @@ pub fn room_for_open_files() -> Size {
 // Reads every frame's header, so that nearly all bad frames are found before the work begins. The
 // first `keep_open` frames stay open.
 pub fn Frames.open(paths: [Path], keep_open: Size) -> Frames {
+  claim if succeeds {
+    result.count == paths.size
+      and every index, path in paths { result.name(index) == path.display() }
+  }
+
   count = FrameCount(paths.size)
   var files = List<Frame>()
-  for path in paths {
+  for at, path in paths {
+    invariant files.size == at
+    invariant every index, frame in files {
+      frame.path == paths[index] and frame.header.format == files[0].header.format
+    }
+
     file = io.open(path)
     stat = file.stat()
     if stat.kind is :folder { fail file.error(:is_folder) }
@@ -78,11 +108,56 @@ fn describe(format: Format) -> Text {
 pub fn Frames.read_strip(self, first_pixel: Size, edit strip: Strip) {
   require first_pixel < @format.width * @format.height
   require strip.frames == @count, strip.depth == @format.depth()
+  claim never uses files except [files.read]
+  claim if succeeds {
+    strip.pixels == min(old strip.capacity, @format.width * @format.height - first_pixel)
+  }
+
+  // Each sample comes from its own frame and pixel, whatever the strip held before.
+  claim every index in 0..@count {
+    every contents: List<u8> {
+      if succeeds and io.holds(@name(index), contents) {
+        every pixel in 0..strip.pixels {
+          strip.samples(pixel)[index] == @color(index, contents, first_pixel + pixel)
+        }
+      }
+    }
+  }
 
   strip.resize(min(strip.capacity, @format.width * @format.height - first_pixel))
   offset = first_pixel * strip.depth.pixel_bytes
+  spec size = strip.pixels * strip.depth.pixel_bytes
   for index, frame in @files {
+    invariant every done in 0..index {
+      every contents: List<u8> {
+        if io.holds(@name(done), contents) {
+          has_run(
+            strip.bytes,
+            done * strip.stride,
+            contents,
+            @files[done].header.size + offset,
+            size,
+          )
+        }
+      }
+    }
+
     strip.load(index, (edit bytes) => frame.read(offset, edit bytes))
+  }
+
+  prove every index in 0..@count {
+    every contents: List<u8> {
+      if io.holds(@name(index), contents) {
+        every pixel in 0..strip.pixels {
+          strip.samples(pixel)[index] == @color(index, contents, first_pixel + pixel)
+        }
+      }
+    }
+  } by {
+    if io.holds(@name(index), contents) {
+      (to, from) = (index * strip.stride, @files[index].header.size + offset)
+      run_has_colors(strip.bytes, to, contents, from, strip.pixels, strip.depth)
+    }
   }
 }
 
@@ -100,6 +175,12 @@ fn Frame.reopen(self) -> io.File {
 
 // Fills `bytes` from the frame's pixels, starting `offset` bytes into them.
 fn Frame.read(self, offset: Size, edit bytes: [u8]) {
+  claim every contents: List<u8> {
+    if succeeds and io.holds(@path.display(), contents) {
+      has_run(bytes, 0, contents, @header.size + offset, bytes.size)
+    }
+  }
+
   match @kept_open {
     some(file) => @read_from(file, offset, edit bytes)
     none => @read_from(@reopen(), offset, edit bytes)

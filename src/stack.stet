@@ -6,7 +6,7 @@ import ./choice { Choices, Chooser }
 import ./color { Color }
 import ./planes { Lane, lanes, zeros }
 import ./policy { Policy, flag }
-import ./ppm { Depth, MaxValue, color_from }
+import ./ppm { Depth, MaxValue, color_from, same_bytes }
 import ./rules
 import ./rules { inliers, map_pixel, mark_for, picture_pixel, picture_stays_in_range }
 import ./strip { Strip, tile_bytes }

@@ -24,6 +24,8 @@ pub type Strip {
   pub readonly stride: Size,
   pub readonly bytes: List<u8>,
 }
+  // So one frame's pixels never run into the next's.
+  claim @pixels <= @capacity and @capacity * @depth.pixel_bytes <= @stride
 
 // The colors that the frames have at one of the strip's pixels.
 pub spec fn Strip.samples(self, pixel: Int) -> [Color] {
@@ -56,7 +58,7 @@ pub fn Strip.resize(edit self, pixels: Size) {
 }
 
 // Lets `fill` write one frame's pixels.
-pub fn Strip.load<E>(edit self, frame: Size, fill: fn(edit [u8]) fails E) fails E {
+pub inline fn Strip.load<E>(edit self, frame: Size, fill: fn(edit [u8]) fails E) fails E {
   require frame < @frames
 
   start = frame * @stride

@@ -65,18 +65,6 @@ spec fn are_stored<bits>(
   }
 }
 
-proof fn same_bytes(a: [u8], at: Int, b: [u8], b_at: Int, depth: Depth) {
-  require 0 <= at <= a.size - depth.pixel_bytes, 0 <= b_at <= b.size - depth.pixel_bytes
-  require every i in 0..depth.pixel_bytes { a[at + i] == b[b_at + i] }
-  claim color_from(a, at, depth) == color_from(b, b_at, depth)
-
-  prove a[at] == b[b_at] and a[at + 1] == b[b_at + 1] and a[at + 2] == b[b_at + 2]
-
-  if depth is :two_bytes {
-    prove a[at + 3] == b[b_at + 3] and a[at + 4] == b[b_at + 4] and a[at + 5] == b[b_at + 5]
-  }
-}
-
 proof fn stores_pixel<bits>(
   old_picture: [u8],
   old_map: [u8],

@@ -1,9 +1,12 @@
 // Works down the frames a strip at a time, on every core, and saves the picture and the map.
 import cores
+import io
+import ./color { Color }
 import ./frames { Frames }
 import ./output { Output }
 import ./policy { Policy, map_max_value }
-import ./ppm { Format }
+import ./ppm { Format, color_from }
+import ./rules { map_pixel, picture_pixel }
 import ./stack { Stacked, stack }
 import ./strip { FrameCount, Strip }
 
@@ -19,11 +22,29 @@ const strip_bytes = 32 << 20
 
 // Returns how many pixels of each frame make a strip. By default that needn't be whole rows.
 pub fn strip_pixels(format: Format, frames: FrameCount, rows: StripRows?) -> StripPixels {
+  // Unless the user asks for more, a strip of all the frames is at most 32 MB, or one row.
+  claim if rows is none {
+    result <= format.width or result * frames * format.depth().pixel_bytes <= 32 << 20
+  }
+
   if rows is some(height) { return min(height, format.height) * format.width }
 
   pixel_bytes = format.depth().pixel_bytes
   affordable = max(strip_bytes / (frames * pixel_bytes), format.width)
   min(min(read_bytes / pixel_bytes, affordable), format.width * format.height)
+}
+
+// Returns where each strip begins. Each has `strip_pixels`, except that the last has what's left.
+fn strip_starts(pixels: Size, strip_pixels: StripPixels) -> List<Size> {
+  // Every pixel is in one strip, and no two strips overlap.
+  claim every pixel in 0..pixels {
+    index = pixel / strip_pixels
+    index < result.size and result[index] <= pixel < result[index] + strip_pixels
+  }
+
+  claim every index, first in result { first == index * strip_pixels and first < pixels }
+
+  List.filled_by(pixels.ceil_div(strip_pixels), index => index * strip_pixels)
 }
 
 // Strips whose pixels are finished. Clearing a new one would take as long as reading into it.
@@ -34,13 +55,22 @@ type Shelf { strips: List<Strip> = [] }
 fn Shelf.borrow(edit self) -> Strip? { @strips.pop() }
 fn Shelf.give_back(edit self, take strip: Strip) { @strips.push(strip) }
 
-// What has been made of the strips so far.
-type Progress { picture: Output, map: Output, flagged: Size = 0 }
+// What was made of one strip, and where it belongs.
+data Part { first_pixel: Size, pixels: Size, stacked: Stacked }
 
-fn Progress.add(edit self, take stacked: Stacked) {
-  @picture.add(stacked.picture)
-  @map.add(stacked.map)
-  @flagged += stacked.flagged
+// What has been made of the strips so far.
+type Progress { picture: Output, map: Output, pixels: Size = 0, flagged: Size = 0 }
+
+fn Progress.add(edit self, take part: Part) {
+  // A proof can't follow the strips from core to core, so their order is checked as they arrive.
+  require part.first_pixel == @pixels
+  claim if succeeds { @pixels == old @pixels + part.pixels }
+  claim if succeeds { @flagged == old @flagged + part.stacked.flagged }
+
+  @picture.add(part.stacked.picture)
+  @map.add(part.stacked.map)
+  @pixels += part.pixels
+  @flagged += part.stacked.flagged
 }
 
 // Returns the number of flagged pixels. Each file is replaced whole or not at all, and the map goes
@@ -76,14 +106,68 @@ fn stack_strips(
 ) -> Progress {
   format = frames.format
   pixels = format.width * format.height
-  first_pixels = List.filled_by(pixels.ceil_div(strip_pixels), index => index * strip_pixels)
-  with Spares = Shelf {} {
-    cores.fold(first_pixels, :in_order, start, first_pixel => {
+  done = with Spares = Shelf {} {
+    cores.fold(strip_starts(pixels, strip_pixels), :in_order, start, first_pixel => {
       var strip = Spares.borrow() else Strip.new(frames.count, strip_pixels, format.depth())
-      frames.read_strip(first_pixel, edit strip)
-      stacked = stack(strip, format.max_value, policy)
+      part = make_part(frames, policy, first_pixel, edit strip)
       Spares.give_back(strip)
-      stacked
+      part
     }, Progress.add)
   }
+
+  if done.pixels != pixels { panic("the strips didn't cover the picture") }
+  done
+}
+
+// The colors that the frames have at one pixel, if these are what their files hold.
+spec fn samples_in(frames: Frames, files: [List<u8>], pixel: Int) -> [Color] {
+  opaque
+
+  require files.size == frames.count
+  claim result.size == files.size
+  claim every index in 0..files.size { result[index] == frames.color(index, files[index], pixel) }
+
+  range_list(0, files.size).map(index => frames.color(index, files[index], pixel))
+}
+
+spec fn are_held(frames: Frames, files: [List<u8>]) -> Bool {
+  files.size == frames.count
+    and every index in 0..files.size { io.holds(frames.name(index), files[index]) }
+}
+
+// Reads and stacks the pixels from `first_pixel` on, as many as the strip has room for.
+fn make_part(frames: Frames, policy: Policy, first_pixel: Size, edit strip: Strip) -> Part {
+  spec format = frames.format
+  spec depth = format.depth()
+  claim never uses files except [files.read]
+  claim if succeeds {
+    result.first_pixel == first_pixel
+      and result.pixels == min(old strip.capacity, format.width * format.height - first_pixel)
+      and result.stacked.picture.size == result.pixels * depth.pixel_bytes
+      and result.stacked.map.size == result.pixels * 3
+  }
+
+  // A pixel's bytes depend on what the files have at that pixel, and not on the strip that it's in.
+  claim every files: List<List<u8>> {
+    if succeeds and are_held(frames, files) {
+      every pixel in 0..result.pixels {
+        samples = samples_in(frames, files, first_pixel + pixel)
+        color_from(result.stacked.picture, pixel * depth.pixel_bytes, depth)
+            == picture_pixel(samples, policy, format.max_value)
+          and color_from(result.stacked.map, pixel * 3, :one_byte)
+            == map_pixel(samples, policy, format.max_value)
+      }
+    }
+  }
+
+  frames.read_strip(first_pixel, edit strip)
+  prove every files: List<List<u8>> {
+    if are_held(frames, files) {
+      every pixel in 0..strip.pixels {
+        strip.samples(pixel) == samples_in(frames, files, first_pixel + pixel)
+      }
+    }
+  }
+
+  Part { first_pixel, pixels: strip.pixels, stacked: stack(strip, frames.format.max_value, policy) }
 }

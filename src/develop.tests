@@ -1,5 +1,8 @@
 import io
 import system { FakeDisk }
+import ./model { plain_stack }
+import ./policy { Mode }
+import ./scenes { Few, Shoot, ppm_file }
 
 with Fs, Disk, FileInfo, FileControl = FakeDisk.new()
 
@@ -21,6 +24,18 @@ test "by default it has 48 KB of each frame, up to the whole frame" {
 test "thousands of frames get what fits in 32 MB, or a row" {
   expect pixels_for(100, 255, 65_535, none) == 170
   expect pixels_for(6000, 255, 65_535, none) == 6000
+}
+
+// By default a strip isn't whole rows, but the other tests' frames are too small to show that.
+test "strips that end inside a row give the model's files" (shoot: Shoot, mode: Mode, pixels: Few) {
+  scene = shoot.scene()
+  for index, frame in scene.frames { Fs.files["f{index}"] = ppm_file(scene.format, frame) }
+  frames = Frames.open(List.filled_by<Path>(shoot.frames, index => "./f{index}"), keep_open: 3)
+  policy = Policy { mode, tolerance: 16, min_agreeing: shoot.frames / 2 + 1 }
+  expected = plain_stack(scene, policy)
+  expect develop(frames, policy, pixels, "out", "map") == expected.flagged
+  expect io.read("out") == ppm_file(scene.format, expected.picture)
+  expect io.read("map") == ppm_file(Format { ..scene.format, max_value: 255 }, expected.map)
 }
 
 test "nothing is saved if an open frame was replaced during the run" {

@@ -84,6 +84,16 @@ pub fn develop(
 ) -> Size {
   claim if succeeds { Frames.refuse_changes returned _ }
 
+  // An output is only replaced once every strip has been read and added, and no frame has changed.
+  claim before Disk.publish(_, _, _) { Frames.refuse_changes returned _ }
+  claim before Frames.refuse_changes(_) { stack_strips returned _ }
+  claim stack_strips.calls.size <= 1
+  claim never uses Frames.read_strip except [stack_strips]
+
+  // It writes no other files.
+  claim before Output.save(path, _) { path == picture_path or path == map_path }
+  claim never uses files except [files.read, Output.save, Output.add]
+
   var flagged: Size = 0
   Output.save(picture_path, (edit picture) => Output.save(map_path, (edit map) => {
     picture.add(frames.format.header_text())

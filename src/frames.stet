@@ -164,6 +164,14 @@ pub fn Frames.read_strip(self, first_pixel: Size, edit strip: Strip) {
 // Fails if any frame isn't as it was when it was opened. Call it after the last read and before
 // anything is saved, or the strips of one picture could come from different versions of a frame.
 pub fn Frames.refuse_changes(self) {
+  claim if succeeds {
+    every frame in @files {
+      any io.File.stat(file) returned stat {
+        file.name == frame.path.display() and stat == frame.stat
+      }
+    }
+  }
+
   for frame in @files { _ = frame.reopen() }
 }
 

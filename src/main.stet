@@ -27,9 +27,21 @@ Options is cli.Cli {
   frames as "FRAME", out as "-o --out PICTURE", map as "-m --map MAP", mode as "--mode"
 }
 
+// The system has said that neither output is any of the frames, or the other output.
+spec fn are_apart(frames: [cli.File], out: Path, map: Path) -> Bool {
+  io.is_same_file(out, map) returned false and every frame in frames {
+    io.is_same_file(frame.path(), out) returned false
+      and io.is_same_file(frame.path(), map) returned false
+  }
+}
+
 // Catches a slip that would destroy a frame, or that would stack last time's output with them, as
 // `*.ppm` does on a second run.
 fn refuse_overwriting(options: Options) {
+  claim if succeeds {
+    are_apart(options.frames, options.out.path(), options.map.path())
+  }
+
   (out, map) = (options.out.path(), options.map.path())
   refuse_one_output(out, map)
   for frame in options.frames {
@@ -47,7 +59,19 @@ fn refuse_one_output(out: Path, map: Path) {
 
 fn run(options: Options) {
   claim before develop(_, _, _, _, _) { refuse_overwriting returned _ }
+  claim before develop(_, _, _, out, map) { are_apart(options.frames, out, map) }
   claim never uses files except [files.read, develop]
+
+  // The frames, the outputs and the policy are those of the command line.
+  claim before develop(frames, policy, _, out, map) {
+    frames.count == options.frames.size
+      and (every index, frame in options.frames { frames.name(index) == frame.path().display() })
+      and out == options.out.path()
+      and map == options.map.path()
+      and policy.mode == options.mode
+      and policy.tolerance == options.tolerance
+      and policy.min_agreeing == (options.min_agreeing else frames.count / 2 + 1)
+  }
 
   refuse_overwriting(options)
   frames = Frames.open(options.frames.map(file => file.path()), room_for_open_files())

@@ -31,6 +31,9 @@ pub fn Output.save<E>(path: Path, fill: fn(edit Output) fails E | io.Error) fail
 pub fn Output.take(edit self) -> Output { Output { writer: @writer.take() } }
 
 pub fn Output.add(edit self, bytes: [u8]) {
+  // A sync that fails may have lost bytes that a later one wouldn't report.
+  claim if succeeds { Writer.add never failed and Writer.sync never failed }
+
   if edit @writer is some(writer) {
     before = writer.position()
     writer.add(bytes)

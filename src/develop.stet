@@ -3,7 +3,7 @@ import cores
 import io
 import ./color { Color }
 import ./frames { Frames }
-import ./output { Output }
+import ./output { Output, SyncBytes, usual_sync_bytes }
 import ./policy { Policy, map_max_value }
 import ./ppm { Format, color_from }
 import ./rules { map_pixel, picture_pixel }
@@ -59,7 +59,13 @@ fn Shelf.give_back(edit self, take strip: Strip) { @strips.push(strip) }
 data Part { first_pixel: Size, pixels: Size, stacked: Stacked }
 
 // What has been made of the strips so far.
-type Progress { picture: Output, map: Output, pixels: Size = 0, flagged: Size = 0 }
+type Progress {
+  picture: Output,
+  map: Output,
+  sync_bytes: SyncBytes,
+  pixels: Size = 0,
+  flagged: Size = 0,
+}
 
 fn Progress.add(edit self, take part: Part) {
   // A proof can't follow the strips from core to core, so their order is checked as they arrive.
@@ -67,8 +73,8 @@ fn Progress.add(edit self, take part: Part) {
   claim if succeeds { @pixels == old @pixels + part.pixels }
   claim if succeeds { @flagged == old @flagged + part.stacked.flagged }
 
-  @picture.add(part.stacked.picture)
-  @map.add(part.stacked.map)
+  @picture.add(part.stacked.picture, @sync_bytes)
+  @map.add(part.stacked.map, @sync_bytes)
   @pixels += part.pixels
   @flagged += part.stacked.flagged
 }
@@ -81,6 +87,7 @@ pub fn develop(
   strip_pixels: StripPixels,
   picture_path: Path,
   map_path: Path,
+  sync_bytes: SyncBytes = usual_sync_bytes,
 ) -> Size {
   claim if succeeds { Frames.refuse_changes returned _ }
 
@@ -98,7 +105,7 @@ pub fn develop(
   Output.save(picture_path, (edit picture) => Output.save(map_path, (edit map) => {
     picture.add(frames.format.header_text())
     map.add(Format { ..frames.format, max_value: map_max_value }.header_text())
-    start = Progress { picture: picture.take(), map: map.take() }
+    start = Progress { picture: picture.take(), map: map.take(), sync_bytes }
     var done = stack_strips(frames, policy, strip_pixels, start)
     frames.refuse_changes()
     (picture, map, flagged) = (done.picture.take(), done.map.take(), done.flagged)

@@ -46,3 +46,57 @@ test "nothing is saved if an open frame was replaced during the run" {
   expect develop(frames, policy, 1, "out", "map") fails io.Error { reason: :changed, .. }
   expect io.list_names(".") == ["frame"]
 }
+
+fn tall_file(row: Str) -> List<u8> { concat(["P6\n1 4\n255\n", row.repeat(4)]) }
+
+// Replaces two old outputs in four strips, with a sync after each. Returns true if that succeeds.
+fn develop_with_syncs(frames: Frames) -> Bool {
+  policy = Policy { mode: :median, tolerance: 16, min_agreeing: 1 }
+  _ = develop(frames, policy, 1, "out", "map", sync_bytes: 3) catch _ { return false }
+  true
+}
+
+fn open_beside_old_outputs() -> Frames {
+  io.save("frame", tall_file("rgb"))
+  io.save("out", "old")
+  io.save("map", "old")
+  Frames.open(["frame"], keep_open: 1)
+}
+
+fn expect_whole_outputs(has_succeeded: Bool) {
+  (stale, picture, map) = (copy "old".bytes, tall_file("rgb"), tall_file("\u{0}\u{0}\u{0}"))
+  found = (io.read("out"), io.read("map"))
+  expect found == (picture, map)
+    or (not has_succeeded and (found == (stale, stale) or found == (stale, map)))
+}
+
+test "a sync that fails between strips fails the run, and leaves the old outputs" {
+  frames = open_beside_old_outputs()
+  Fs.syncs_before_failure = each(0..8)
+  expect not develop_with_syncs(frames)
+  expect io.read("out") == "old".bytes and io.read("map") == "old".bytes
+  expect io.list_names(".") == ["frame", "map", "out"]
+}
+
+// A failed sync loses what it should have saved, though that only shows after a restart.
+test "whichever one write or sync fails, the outputs are whole after a restart" {
+  frames = open_beside_old_outputs()
+  (before, change) = (Fs.changes_tried, each(0..40))
+  Fs.failing_changes = [change]
+  has_succeeded = develop_with_syncs(frames)
+
+  // Changes 1 and 3 copy the old outputs' permissions, and std only logs a failure of that.
+  expect has_succeeded == (change is 1 | 3 or Fs.changes_tried - before <= change)
+
+  Fs.failing_changes = []
+  Disk.restart(each(0..3))
+  expect_whole_outputs(has_succeeded)
+}
+
+test "wherever the power is cut among the syncs, the outputs are whole" {
+  frames = open_beside_old_outputs()
+  Disk.power_loss_after = each(0..40)
+  has_succeeded = develop_with_syncs(frames)
+  Disk.restart(each(0..10))
+  expect_whole_outputs(has_succeeded)
+}

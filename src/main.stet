@@ -58,12 +58,12 @@ fn refuse_one_output(out: Path, map: Path) {
 }
 
 fn run(options: Options) {
-  claim before develop(_, _, _, _, _) { refuse_overwriting returned _ }
-  claim before develop(_, _, _, out, map) { are_apart(options.frames, out, map) }
+  claim before develop(_, _, _, _, _, _) { refuse_overwriting returned _ }
+  claim before develop(_, _, _, out, map, _) { are_apart(options.frames, out, map) }
   claim never uses files except [files.read, develop]
 
   // The frames, the outputs and the policy are those of the command line.
-  claim before develop(frames, policy, _, out, map) {
+  claim before develop(frames, policy, _, out, map, _) {
     frames.count == options.frames.size
       and (every index, frame in options.frames { frames.name(index) == frame.path().display() })
       and out == options.out.path()

@@ -3,9 +3,11 @@ import file_changes
 import file_changes { Writer }
 import io
 
+pub type SyncBytes = Size where it >= 1
+
 // The disk writes this much at a time while the other cores work, which leaves little for the save
 // to wait for at the end.
-const sync_bytes = 8 << 20
+pub const usual_sync_bytes = 8 << 20
 
 // /dev/null has no Writer.
 pub type Output { writer: Writer? }
@@ -30,7 +32,8 @@ pub fn Output.save<E>(path: Path, fill: fn(edit Output) fails E | io.Error) fail
 // Moves the output out of `fill`'s parameter. It has to be put back before `fill` returns.
 pub fn Output.take(edit self) -> Output { Output { writer: @writer.take() } }
 
-pub fn Output.add(edit self, bytes: [u8]) {
+// Syncs each time that the file passes a multiple of `sync_bytes`.
+pub fn Output.add(edit self, bytes: [u8], sync_bytes: SyncBytes = usual_sync_bytes) {
   // A sync that fails may have lost bytes that a later one wouldn't report.
   claim if succeeds { Writer.add never failed and Writer.sync never failed }
 

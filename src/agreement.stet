@@ -15,6 +15,8 @@ pub simd fn poll<bits>(
   tolerance: u16,
   edit agreeing: [Plane],
 ) -> Row {
+  proved require agreeing.size == samples.everyone.size
+  claim never panics
   claim every k in 0..lanes {
     color = color_in(chosen, k)
     if is_color(chosen, k, color) and samples.of(k).has(color) {
@@ -67,9 +69,13 @@ pub simd fn poll<bits>(
 
 // Returns the mean of the samples in a set, which needs one for every pixel. A half is rounded up.
 pub simd fn mean<bits>(samples: Samples<bits>, agreeing: [Plane]) -> Colors {
+  proved require agreeing.size == samples.everyone.size
+  proved require every k in 0..lanes { 1 <= samples.among(agreeing, k).size <= 65_535 }
+  claim never panics
   claim every k in 0..lanes { is_color(result, k, average(samples.among(agreeing, k))) }
 
   counts = count(agreeing)
+  prove every k in 0..lanes { 1 <= counts[k] <= 65_535 } by { among_has_size(samples, agreeing, k) }
   var sums = [zeros; 3], means = [zeros; 3]
   for channel in 0..3 {
     invariant every done in 0..channel {
@@ -77,6 +83,17 @@ pub simd fn mean<bits>(samples: Samples<bits>, agreeing: [Plane]) -> Colors {
     }
 
     sums[channel] = sum(samples.channel(channel), agreeing)
+  }
+
+  prove every k in 0..lanes {
+    every channel in 0..3 { sums[channel][k] <= 65_535 * counts[k] }
+  } by {
+    among_has_size(samples, agreeing, k)
+    among_sums(samples, agreeing, k)
+    sum_bounds(samples.among(agreeing, k), color => Int(color.red), 0, 65_535)
+    sum_bounds(samples.among(agreeing, k), color => Int(color.green), 0, 65_535)
+    sum_bounds(samples.among(agreeing, k), color => Int(color.blue), 0, 65_535)
+    cases channel
   }
 
   // Divisions take a while, and overlap if they come together.

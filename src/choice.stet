@@ -27,10 +27,12 @@ pub type Chooser<bits> {
   // The samples that agree with the latest choices.
   pub readonly agreeing: List<Plane>,
 }
+  claim @agreeing.size == @selector.groups()
 
 // `one_level` is a 255th of full brightness. It and `tolerance` are in the frames' units.
 pub fn Chooser.new<bits>(frames: FrameCount, tolerance: u16, one_level: u16) -> Chooser<bits> {
   claim result.tolerance == tolerance and result.window == min(one_level, tolerance)
+  claim result.agreeing.size == (frames + group_frames - 1) / group_frames
 
   Chooser {
     tolerance,
@@ -47,7 +49,10 @@ pub spec fn Choices.has(self, lane: Lane, color: Color, samples: [Color], tolera
 }
 
 pub simd fn Chooser.choose<bits>(edit self, samples: Samples<bits>) -> Choices {
+  proved require @agreeing.size == samples.everyone.size
+  claim never panics
   claim @tolerance == old @tolerance and @window == old @window
+  claim @agreeing.size == old @agreeing.size
 
   // Each pixel's answer depends on its own samples, and not on the rest of the batch.
   claim every k in 0..lanes {
@@ -101,6 +106,8 @@ pub simd fn Chooser.choose<bits>(edit self, samples: Samples<bits>) -> Choices {
 }
 
 inline fn Chooser.poll<bits>(edit self, samples: Samples<bits>, colors: Colors) -> Choices {
+  proved require @agreeing.size == samples.everyone.size
+
   Choices { colors, agreeing: poll(samples, colors, @tolerance, edit @agreeing) }
 }
 

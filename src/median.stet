@@ -22,8 +22,13 @@ pub type Selector<bits> {
   candidates: List<Plane>,
   median_brightness: Row = zeros,
 }
+  claim @brightness.size == @candidates.size
+
+pub spec fn Selector.groups<bits>(self) -> Int { @candidates.size }
 
 pub fn Selector.new<bits>(frames: FrameCount) -> Selector<bits> {
+  claim result.groups() == (frames + group_frames - 1) / group_frames
+
   groups = frames.ceil_div(group_frames)
   Selector {
     brightness: List.filled(groups, [zeros; bits + 8]),
@@ -43,6 +48,9 @@ pub spec fn Selector.has_weighed<bits>(self, samples: Samples<bits>) -> Bool {
 
 // Returns each pixel's median. Of the two middle samples of an even number, that's the darker.
 pub simd fn Selector.medians<bits>(edit self, samples: Samples<bits>) -> Colors {
+  proved require @groups() == samples.everyone.size
+  claim never panics
+  claim @groups() == old @groups()
   claim every k in 0..lanes { is_color(result, k, median(samples.of(k))) }
   claim @has_weighed(samples)
 
@@ -81,14 +89,22 @@ pub simd fn Selector.medians<bits>(edit self, samples: Samples<bits>) -> Colors 
 // brightness is within `window` of its median's. The window is in a channel's units. Call it after
 // `medians`, with the same samples.
 pub simd fn Selector.stand_ins<bits>(edit self, samples: Samples<bits>, window: u16) -> Colors {
-  claim if (old self).has_weighed(samples) {
-    every k in 0..lanes { is_color(result, k, stand_in(samples.of(k), window)) }
-  }
+  proved require @groups() == samples.everyone.size, @has_weighed(samples)
+  claim never panics
+  claim @groups() == old @groups()
+  claim every k in 0..lanes { is_color(result, k, stand_in(samples.of(k), window)) }
 
-  spec is_weighed = @has_weighed(samples)
   @candidates.copy_from(samples.everyone)
   keep_near(@brightness, @median_brightness, 256 * u32(window), edit @candidates)
   peers = count(@candidates)
+  prove every k in 0..lanes {
+    samples.among(@candidates, k) == peers_of(samples.of(k), median(samples.of(k)), window)
+      and peers[k] == samples.among(@candidates, k).size > 0
+  } by {
+    unfold (old self).has_weighed(samples)
+    near_are_peers(samples, @brightness, k, @median_brightness[k], window, @candidates)
+  }
+
   var ranks = row_of(k => (peers[k] - 1) / 2)
   spec start = Search { candidates: @candidates, ranks }
   red = select(samples.channel(0), edit @candidates, edit ranks)
@@ -98,22 +114,16 @@ pub simd fn Selector.stand_ins<bits>(edit self, samples: Samples<bits>, window: 
   blue = select(samples.channel(2), edit @candidates, edit ranks)
   spec third = Search { candidates: @candidates, ranks }
   prove every k in 0..lanes {
-    if is_weighed {
-      is_color([red, green, blue], k, stand_in(samples.of(k), window))
-    }
+    is_color([red, green, blue], k, stand_in(samples.of(k), window))
   } by {
-    if is_weighed {
-      unfold (old self).has_weighed(samples)
-      near_are_peers(samples, @brightness, k, @median_brightness[k], window, start.candidates)
-      narrows_colors(samples, samples.channel(0), k, :red, start, red[k], first)
-      narrows_colors(samples, samples.channel(1), k, :green, first, green[k], second)
-      narrows_colors(samples, samples.channel(2), k, :blue, second, blue[k], third)
-      finds_middle(
-        :by_channels,
-        [start.at(samples, k), first.at(samples, k), second.at(samples, k), third.at(samples, k)],
-        [red[k], green[k], blue[k]],
-      )
-    }
+    narrows_colors(samples, samples.channel(0), k, :red, start, red[k], first)
+    narrows_colors(samples, samples.channel(1), k, :green, first, green[k], second)
+    narrows_colors(samples, samples.channel(2), k, :blue, second, blue[k], third)
+    finds_middle(
+      :by_channels,
+      [start.at(samples, k), first.at(samples, k), second.at(samples, k), third.at(samples, k)],
+      [red[k], green[k], blue[k]],
+    )
   }
 
   [red, green, blue]

@@ -35,6 +35,7 @@ pub spec fn flags_in(strip: Strip, top: u16, policy: Policy, pixels: Int) -> Int
 
 pub fn stack(strip: Strip, max_value: MaxValue, policy: Policy) -> Stacked {
   claim result.is_made_of(strip, max_value, policy)
+  claim never panics
 
   match strip.depth {
     :one_byte => stack_tiles<8>(strip, max_value, policy)
@@ -71,6 +72,8 @@ fn stack_tiles<bits>(strip: Strip, max_value: MaxValue, policy: Policy) -> Stack
     invariant stacked.map.size == padded_pixels * 3 + spare_bytes
     invariant chooser.tolerance == rules.tolerance_of(policy, max_value)
     invariant chooser.window == min(max_value / 255, chooser.tolerance)
+    invariant tile.frames == strip.frames and chooser.agreeing.size == (strip.frames + 31) / 32
+    invariant stacked.flagged <= index * tile_pixels
     invariant has_pixels<bits>(stacked, job, index * tile_pixels)
 
     first_pixel = index * tile_pixels
@@ -78,6 +81,7 @@ fn stack_tiles<bits>(strip: Strip, max_value: MaxValue, policy: Policy) -> Stack
     for batch in 0..batches(bits) {
       invariant chooser.tolerance == rules.tolerance_of(policy, max_value)
       invariant chooser.window == min(max_value / 255, chooser.tolerance)
+      invariant chooser.agreeing.size == (strip.frames + 31) / 32
       invariant every done in 0..batch {
         every k in 0..lanes {
           is_finished(finished[done], k, job, first_pixel + k * batches(bits) + done)
@@ -86,6 +90,13 @@ fn stack_tiles<bits>(strip: Strip, max_value: MaxValue, policy: Policy) -> Stack
 
       samples = tile.samples(batch)
       finished[batch] = chooser.choose(samples)
+      prove every k in 0..lanes {
+        1 <= samples.among(chooser.agreeing, k).size <= strip.frames
+      } by {
+        prove samples.of(k) == strip.samples(first_pixel + k * batches(bits) + batch)
+        rules.some_sample_agrees(samples.of(k), policy, max_value)
+      }
+
       if policy.mode is :mean {
         finished[batch].colors = agreement.mean(samples, chooser.agreeing)
       }
@@ -95,6 +106,17 @@ fn stack_tiles<bits>(strip: Strip, max_value: MaxValue, policy: Policy) -> Stack
       } by {
         prove samples.of(k) == strip.samples(first_pixel + k * batches(bits) + batch)
       }
+    }
+
+    prove every batch in 0..32 / bits {
+      every k in 0..lanes {
+        is_color(finished[batch].colors, k, color_in(finished[batch].colors, k))
+          and 1 <= finished[batch].agreeing[k] <= marks.size
+      }
+    } by {
+      pixel = first_pixel + k * batches(bits) + batch
+      prove is_finished(finished[batch], k, job, pixel)
+      rules.some_sample_agrees(strip.samples(pixel), policy, max_value)
     }
 
     spec before = stacked
@@ -118,6 +140,17 @@ simd fn Stacked.put_tile<bits>(
   finished: [Choices; 32 / bits],
   marks: [u32],
 ) {
+  proved require first_pixel * (3 * bits / 8) + tile_bytes + spare_bytes <= @picture.size
+  proved require (first_pixel + 512 / bits) * 3 + spare_bytes <= @map.size
+  proved require @flagged <= first_pixel
+  proved require every batch in 0..32 / bits {
+    every k in 0..lanes {
+      is_color(finished[batch].colors, k, color_in(finished[batch].colors, k))
+        and 1 <= finished[batch].agreeing[k] <= marks.size
+    }
+  }
+
+  claim never panics
   claim is_put<bits>(old self, self, first_pixel, pixels_left, finished, marks)
 
   edit picture = @picture[first_pixel * 3 * bits / 8..][..tile_bytes + spare_bytes]

@@ -26,6 +26,9 @@ pub type Strip {
 }
   // So one frame's pixels never run into the next's.
   claim @pixels <= @capacity and @capacity * @depth.pixel_bytes <= @stride
+  // And a whole tile of a whole block can be read anywhere.
+  claim (@capacity * @depth.pixel_bytes + tile_bytes - 1) / tile_bytes * tile_bytes <= @stride
+  claim @bytes.size == (@frames + block_frames - 1) / block_frames * block_frames * @stride
 
 // The colors that the frames have at one of the strip's pixels.
 pub spec fn Strip.samples(self, pixel: Int) -> [Color] {

@@ -25,7 +25,7 @@ const prefetch_frames = 16
 // batches, each of which has one of every lane's 4 or 2 pixels. `values` has the first batch's reds
 // from every frame, then its greens and its blues, and then the next batch's.
 pub type Tile<bits> {
-  frames: FrameCount,
+  pub readonly frames: FrameCount,
   values: List<Values<bits>>,
   // The set of all the frames, which leaves out the padding in the last group.
   everyone: List<Plane>,
@@ -34,6 +34,7 @@ pub type Tile<bits> {
 }
   claim is_everyone(@everyone, @frames)
   claim @values.size == 3 * batches(bits) * @everyone.size
+  claim @halfway.size == blocks_in_group
 
 // The samples of one batch of pixels.
 pub type Samples<bits> {
@@ -99,6 +100,8 @@ pub inline fn Samples.channel<bits>(self, channel: Size) -> [Values<bits>] {
 pub inline fn batches(bits: Size) -> Size { 32 / bits }
 
 pub fn Tile.new<bits>(frames: FrameCount) -> Tile<bits> {
+  claim result.frames == frames
+
   groups = frames.ceil_div(group_frames)
   everyone = List.filled_by(groups, group => {
     [u32((1 << min(frames - group * group_frames, group_frames)) - 1); lanes]
@@ -126,6 +129,9 @@ pub spec fn Tile.of<bits>(self, batch: Int, lane: Lane) -> [Color] {
 }
 
 pub inline fn Tile.samples<bits>(self, batch: Size) -> Samples<bits> {
+  require batch < batches(bits)
+  claim never panics
+  claim result.frames == @frames
   claim every k in 0..lanes { result.of(k) == @of(batch, k) }
 
   size = 3 * @everyone.size
@@ -136,6 +142,8 @@ pub inline fn Tile.samples<bits>(self, batch: Size) -> Samples<bits> {
 pub simd fn Tile.load<bits>(edit self, strip: Strip, first_pixel: Size) {
   require strip.frames == @frames, 8 * strip.depth.channel_bytes == bits
   require first_pixel < strip.pixels, first_pixel % (lanes * batches(bits)) == 0
+  claim never panics
+  claim @frames == old @frames
 
   // Each pixel has just the frames' colors, whatever the strip's padding or the tile held before.
   claim every batch in 0..batches(bits) {
@@ -157,6 +165,7 @@ pub simd fn Tile.load<bits>(edit self, strip: Strip, first_pixel: Size) {
 
       first_frame = group * group_frames + block * block_frames
       if first_frame >= strip.frames { break }
+      proof block_fits(strip, first_pixel, first_frame)
       transpose_bits(bytes[first_frame * stride..], stride, block, edit halfway[block])
       proof block_is_in_strip(halfway[block], source, group, block)
     }

@@ -261,6 +261,13 @@ spec fn is_pass<bits>(
     and is_added(low, high, had[6], brightness[bit], carries[6], bit, 4, bits + 8)
 }
 
+proof fn spells_more(before: [Plane], after: [Plane], k: Lane, slot: Int, bit: Int, number: u32) {
+  require 0 <= bit < after.size, spells(before, k, slot, bit, number)
+  require every done in 0..bit { after[done] == before[done] }
+  require has_bit(after[bit][k], slot) == has_bit(number, bit)
+  claim spells(after, k, slot, bit + 1, number)
+}
+
 proof fn weighs_sample<bits>(
   colors: (Values<bits>, Values<bits>, Values<bits>),
   bit: Int,
@@ -301,6 +308,12 @@ proof fn weighs_sample<bits>(
   higher = (plane_at(after.mix, bit - 4), plane_at(greens, bit - 7), had[5], highs, has[5])
   adds(higher, k, slot, mix <<% 4, green <<% 7, bit, 7, bits + 7)
   adds((lows, highs, had[6], after.brightness[bit], has[6]), k, slot, low, high, bit, 4, bits + 8)
+
+  // These spare the prover a long search.
+  prove red +% green == yellow and white +% (yellow <<% 1) == mix and low +% high == brightness
+  spells_more(before.yellow, after.yellow, k, slot, bit, yellow)
+  spells_more(before.mix, after.mix, k, slot, bit, mix)
+  spells_more(before.brightness, after.brightness, k, slot, bit, brightness)
 }
 
 proof fn weighs_bit<bits>(

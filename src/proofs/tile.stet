@@ -507,3 +507,15 @@ proof fn has_pixel<bits>(
     prove samples.color(k, frame) == color_from(strip.bytes, at, strip.depth)
   }
 }
+
+proof fn block_fits(strip: Strip, first_pixel: Size, first_frame: Int) {
+  spec start = first_pixel * strip.depth.pixel_bytes
+
+  require first_pixel < strip.pixels, start % tile_bytes == 0
+  require 0 <= first_frame < strip.frames, first_frame % block_frames == 0
+
+  claim start + first_frame * strip.stride + 7 * strip.stride + tile_bytes <= strip.bytes.size
+
+  prove start + tile_bytes <= strip.stride
+  prove first_frame + 8 <= (strip.frames + 7) / 8 * 8
+}

@@ -3,8 +3,8 @@
 // chosen one's, so a red coat is told apart from pavement that's just as bright.
 import ./color { Color }
 import ./planes { Plane, Row, count, keep_near, lanes, row_of, sum, zeros }
-import ./planes { group_frames, has_frame, is_near, size_of, sum_of, value_of }
-import ./rules { agreeing_with, agrees, average, rounded, rounding_stays_between }
+import ./planes { group_frames, has_frame, is_near, size_of, sum_of }
+import ./rules { agreeing_with, agrees, average, rounded }
 import ./tile { Colors, Samples, color_in, is_color }
 import ./tile { among_filters, among_has_size, among_sums, samples_fit }
 
@@ -85,17 +85,6 @@ pub simd fn mean<bits>(samples: Samples<bits>, agreeing: [Plane]) -> Colors {
     sums[channel] = sum(samples.channel(channel), agreeing)
   }
 
-  prove every k in 0..lanes {
-    every channel in 0..3 { sums[channel][k] <= 65_535 * counts[k] }
-  } by {
-    among_has_size(samples, agreeing, k)
-    among_sums(samples, agreeing, k)
-    sum_bounds(samples.among(agreeing, k), color => Int(color.red), 0, 65_535)
-    sum_bounds(samples.among(agreeing, k), color => Int(color.green), 0, 65_535)
-    sum_bounds(samples.among(agreeing, k), color => Int(color.blue), 0, 65_535)
-    cases channel
-  }
-
   // Divisions take a while, and overlap if they come together.
   for channel in 0..3 {
     invariant every done in 0..channel {
@@ -125,9 +114,6 @@ proof fn rounds(colors: [Color], channel: fn(Color) -> Int) {
 
   spec (total, size) = (colors.sum(channel), colors.size)
   claim (total + size / 2) / size == rounded(total, size)
-
-  sum_bounds(colors, channel, 0, 65_535)
-  rounding_stays_between(total, size, 0, 65_535)
 }
 
 // Vectors can divide an i32 but not a u32, so this divides half of the sum, and then what's left.

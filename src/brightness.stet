@@ -25,10 +25,6 @@ pub simd fn weigh<bits>(
   }
 
   for group in 0..reds.size {
-    invariant every done in 0..group {
-      is_brightness(reds[done], greens[done], blues[done], brightness[done])
-    }
-
     weigh_group(reds[group], greens[group], blues[group], edit brightness[group])
   }
 }
@@ -47,6 +43,7 @@ inline fn weigh_group<bits>(
   var carries = [zeros; 7], yellow = [zeros; bits + 8], mix = [zeros; bits + 8]
   proof weighing_starts(red, green, blue, Wires { carries, yellow, mix, brightness })
   for bit in 0..bits + 8 {
+    // Each adder has spelled its sum up to this bit, and holds the carry into it.
     invariant is_weighed(red, green, blue, bit, Wires { carries, yellow, mix, brightness })
 
     spec before = Wires { carries, yellow, mix, brightness }

@@ -11,7 +11,7 @@ import ./policy { majority }
 import ./rules { agreeing_with, agrees, choice, choice_is_a_peer }
 import ./rules
 import ./strip { FrameCount }
-import ./tile { Colors, Samples, color_at, color_in, everyone_is_each_frame, is_color }
+import ./tile { Colors, Samples, color_at, everyone_is_each_frame, is_color }
 
 // A sample, and the number of frames that agree with it.
 data Choice { color: Color, agreeing: FrameCount }

@@ -1,13 +1,12 @@
 // The frames on disk. Their files stay open if the system's limit on open files has room. The rest
 // are opened for each read, which is slower, so that limit doesn't limit the number of frames.
-part proofs/frames
 
 import cores
 import io
 import unix
 import ./ppm
 import ./color { Color }
-import ./ppm { Depth, Format, Header, color_from }
+import ./ppm { Format, Header, color_from }
 import ./strip { FrameCount, Strip }
 
 // The first frame's format is every frame's.
@@ -58,12 +57,7 @@ pub fn Frames.open(paths: [Path], keep_open: Size) -> Frames {
 
   count = FrameCount(paths.size)
   var files = List<Frame>()
-  for at, path in paths {
-    invariant files.size == at
-    invariant every index, frame in files {
-      frame.path == paths[index] and frame.header.format == files[0].header.format
-    }
-
+  for path in paths {
     file = io.open(path)
     stat = file.stat()
     if stat.kind is :folder { fail file.error(:is_folder) }
@@ -153,11 +147,6 @@ pub fn Frames.read_strip(self, first_pixel: Size, edit strip: Strip) {
         }
       }
     }
-  } by {
-    if io.holds(@name(index), contents) {
-      (to, from) = (index * strip.stride, @files[index].header.size + offset)
-      run_has_colors(strip.bytes, to, contents, from, strip.pixels, strip.depth)
-    }
   }
 }
 
@@ -179,6 +168,14 @@ fn Frame.reopen(self) -> io.File {
   file = io.open(@path)
   if file.stat() != @stat { fail file.error(:changed) }
   file
+}
+
+// `bytes` has, at `at`, a copy of `size` bytes of `contents`.
+spec fn has_run(bytes: [u8], at: Int, contents: [u8], from: Int, size: Int) -> Bool {
+  size <= 0
+    or (0 <= at <= bytes.size - size
+      and 0 <= from <= contents.size - size
+      and bytes[at..at + size] == contents[from..from + size])
 }
 
 // Fills `bytes` from the frame's pixels, starting `offset` bytes into them.

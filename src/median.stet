@@ -55,7 +55,6 @@ pub simd fn Selector.medians<bits>(edit self, samples: Samples<bits>) -> Colors 
   claim @has_weighed(samples)
 
   weigh(samples.channel(0), samples.channel(1), samples.channel(2), edit @brightness)
-  prove every k in 0..lanes { is_key(samples, @brightness, k, :brightness) }
   @candidates.copy_from(samples.everyone)
   var ranks = [u32((samples.frames - 1) / 2); lanes]
   spec start = Search { candidates: @candidates, ranks }
@@ -101,7 +100,6 @@ pub simd fn Selector.stand_ins<bits>(edit self, samples: Samples<bits>, window: 
     samples.among(@candidates, k) == peers_of(samples.of(k), median(samples.of(k)), window)
       and peers[k] == samples.among(@candidates, k).size > 0
   } by {
-    unfold (old self).has_weighed(samples)
     near_are_peers(samples, @brightness, k, @median_brightness[k], window, @candidates)
   }
 

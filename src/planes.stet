@@ -137,11 +137,6 @@ pub simd fn keep_near<bits>(values: [Values<bits>], center: Row, reach: u32, edi
 
   for group in 0..values.size {
     invariant every later in group..set.size { set[later] == (old set)[later] }
-    invariant every done in 0..group {
-      every k in 0..lanes {
-        keeps_range(values[done], k, low[k], high[k], (old set)[done][k], set[done][k])
-      }
-    }
 
     // These are the borrows of `value - low` and of `high - value`.
     var below = zeros, above = zeros
@@ -184,10 +179,6 @@ pub simd fn sum<bits>(values: [Values<bits>], set: [Plane]) -> Row {
 
   var counts = [zeros; bits]
   for group in 0..values.size {
-    invariant every bit in 0..bits {
-      every k in 0..lanes { counts[bit][k] == ones_at(values, set, k, bit, group) }
-    }
-
     for bit in 0..bits {
       invariant every other in 0..bits {
         every k in 0..lanes {

@@ -50,18 +50,6 @@ pub spec fn color_from(bytes: [u8], at: Int, depth: Depth) -> Color {
   }
 }
 
-pub proof fn same_bytes(a: [u8], at: Int, b: [u8], b_at: Int, depth: Depth) {
-  require 0 <= at <= a.size - depth.pixel_bytes, 0 <= b_at <= b.size - depth.pixel_bytes
-  require every i in 0..depth.pixel_bytes { a[at + i] == b[b_at + i] }
-  claim color_from(a, at, depth) == color_from(b, b_at, depth)
-
-  prove a[at] == b[b_at] and a[at + 1] == b[b_at + 1] and a[at + 2] == b[b_at + 2]
-
-  if depth is :two_bytes {
-    prove a[at + 3] == b[b_at + 3] and a[at + 4] == b[b_at + 4] and a[at + 5] == b[b_at + 5]
-  }
-}
-
 pub fn Format.depth(self) -> Depth {
   if @max_value <= 255 { :one_byte } else { :two_bytes }
 }

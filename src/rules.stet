@@ -144,9 +144,7 @@ pub proof fn frame_order_changes_nothing(a: [Color], b: [Color], policy: Policy,
 
   tolerance = tolerance_of(policy, top)
   choice_ignores_order(a, b, tolerance, min(Int(top) / 255, tolerance))
-  agreement_ignores_order(a, b, chosen(a, policy, top), tolerance)
   average_ignores_order(inliers(a, policy, top), inliers(b, policy, top))
-  permutation_size(a, b)
 }
 
 // A pixel is flagged exactly when too few samples agree with the chosen one.

@@ -6,7 +6,7 @@
 part proofs/selection
 
 import ./planes { Lane, Plane, Row, Values, all_or_none, lanes, max_groups, row_of, tally, zeros }
-import ./planes { frames_of, group_frames, has_frame, number_in, size_of, value_of }
+import ./planes { frames_of, group_frames, has_frame, size_of, value_of }
 import ./planes { low_bits, one_more_bit, word_counts_group }
 
 // How many of a pixel's samples in a set have a value below the limit.
@@ -55,12 +55,6 @@ pub simd fn select<bits>(values: [Values<bits>], edit candidates: [Plane], edit 
     with_zero = row_of(k => tally(with_zero[k], candidates[group][k] & ~values[group][bits - 1][k]))
   }
 
-  prove every k in 0..lanes {
-    is_narrowed(values, k, start, start_ranks[k], bits, 0, start, start_ranks[k])
-  } by {
-    narrowing_starts(values, k, start, start_ranks[k])
-  }
-
   // One pass drops the candidates by this bit, and counts those that are left by the next.
   for bit in reverse 1..bits {
     invariant every k in 0..lanes {
@@ -100,7 +94,6 @@ pub simd fn select<bits>(values: [Values<bits>], edit candidates: [Plane], edit 
     }
   } by {
     narrows(values, k, start, start_ranks[k], 0, was_found[k], before, was_ranks[k], wanted)
-    narrowing_ends(values, k, start, start_ranks[k], found[k], after, ranks[k])
   }
 
   for group in 0..values.size {
@@ -131,6 +124,7 @@ pub simd fn break_tie<bits>(
 
   // Eight planes at a time fit in the registers.
   for byte in 0..bits / 8 {
+    // A pixel with no conflict so far has the same low bits in all of its candidates.
     invariant every k in 0..lanes {
       is_read_off(values, candidates, k, 8 * byte, found[k], conflicts[k])
     }

@@ -6,7 +6,7 @@ import ./choice { Choices, Chooser }
 import ./color { Color }
 import ./planes { Lane, lanes, zeros }
 import ./policy { Policy, flag }
-import ./ppm { Depth, MaxValue, color_from, same_bytes }
+import ./ppm { Depth, MaxValue, color_from }
 import ./rules
 import ./rules { inliers, map_pixel, mark_for, picture_pixel, picture_stays_in_range }
 import ./strip { Strip, tile_bytes }
@@ -57,7 +57,6 @@ fn stack_tiles<bits>(strip: Strip, max_value: MaxValue, policy: Policy) -> Stack
   var tile = Tile.new<bits>(strip.frames)
   var chooser = Chooser.new<bits>(strip.frames, policy.tolerance_for(max_value), max_value / 255)
   marks = List.filled_by(strip.frames, index => word_of(policy.map_color(index + 1, strip.frames)))
-  prove are_marks(marks, job)
   tile_pixels = lanes * batches(bits)
   padded_pixels = strip.pixels.round_up(tile_pixels)
   var stacked = Stacked {
@@ -68,20 +67,12 @@ fn stack_tiles<bits>(strip: Strip, max_value: MaxValue, policy: Policy) -> Stack
 
   var finished = [Choices { colors: [zeros; 3], agreeing: zeros }; 32 / bits]
   for index in 0..padded_pixels / tile_pixels {
-    invariant stacked.picture.size == padded_pixels * (3 * bits / 8) + spare_bytes
-    invariant stacked.map.size == padded_pixels * 3 + spare_bytes
-    invariant chooser.tolerance == rules.tolerance_of(policy, max_value)
-    invariant chooser.window == min(max_value / 255, chooser.tolerance)
-    invariant tile.frames == strip.frames and chooser.agreeing.size == (strip.frames + 31) / 32
-    invariant stacked.flagged <= index * tile_pixels
+    // The earlier tiles' pixels are right, and no later store reaches back to them.
     invariant has_pixels<bits>(stacked, job, index * tile_pixels)
 
     first_pixel = index * tile_pixels
     tile.load(strip, first_pixel)
     for batch in 0..batches(bits) {
-      invariant chooser.tolerance == rules.tolerance_of(policy, max_value)
-      invariant chooser.window == min(max_value / 255, chooser.tolerance)
-      invariant chooser.agreeing.size == (strip.frames + 31) / 32
       invariant every done in 0..batch {
         every k in 0..lanes {
           is_finished(finished[done], k, job, first_pixel + k * batches(bits) + done)
@@ -157,9 +148,6 @@ simd fn Stacked.put_tile<bits>(
   edit map = @map[first_pixel * 3..][..3 * lanes * batches(bits) + spare_bytes]
   var flagged = 0
   for k in 0..lanes {
-    invariant are_stored<bits>(picture, map, finished, marks, k * batches(bits))
-    invariant flagged == flags_among(finished, marks, min(k * batches(bits), pixels_left))
-
     for batch in 0..batches(bits) {
       spec done = k * batches(bits) + batch
 

@@ -9,7 +9,7 @@ part proofs/samples, proofs/tile
 import ./color { Color }
 import ./planes { Lane, Plane, Row, Values, group_frames, lanes, row_of, zeros }
 import ./planes { frames_of, has_frame, number_in, same_bits, size_of, sum_of, value_of }
-import ./ppm { byte_at, color_from }
+import ./ppm { byte_at }
 import ./strip { FrameCount, Strip, block_frames, tile_bytes }
 
 // A tile has three rows of each frame, which makes three words for each lane.
@@ -167,17 +167,14 @@ pub simd fn Tile.load<bits>(edit self, strip: Strip, first_pixel: Size) {
       if first_frame >= strip.frames { break }
       proof block_fits(strip, first_pixel, first_frame)
       transpose_bits(bytes[first_frame * stride..], stride, block, edit halfway[block])
-      proof block_is_in_strip(halfway[block], source, group, block)
     }
 
-    prove every block in 0..blocks_in_group { has_block(halfway[block], source, group, block) }
     for bit in 0..8 {
       invariant @values.size == 3 * batches(bits) * groups
       invariant is_loaded(@values, source, group, bit, 0)
 
       planes = transpose_bytes(halfway, bit)
       for column in 0..4 * thirds {
-        invariant @values.size == 3 * batches(bits) * groups
         invariant is_loaded(@values, source, group, bit, column)
 
         spec before = @values
@@ -217,10 +214,6 @@ inline fn transpose_bits(
 
     var rows = [zeros; 8]
     for frame in 0..block_frames {
-      invariant every done in 0..frame {
-        is_turned(rows[(8 - done) % 8], bytes, done * stride + 64 * third, 8 * block + done)
-      }
-
       at = frame * stride + 64 * third
       bytes.prefetch(at + prefetch_frames * stride)
       turn = block * block_frames + frame
@@ -230,15 +223,11 @@ inline fn transpose_bits(
     // Stored all at once, the planes would take a trip through the stack.
     moved = blend(blend(blend(rows, 1, 0xaaaa_aaaa), 2, 0xcccc_cccc), 4, 0xf0f0_f0f0)
     proof sorts_bits(rows, moved, bytes, stride, block, third)
-    spec before = halfway
     for bit in 0..8 {
-      invariant every done in 0..third { halfway[done] == before[done] }
       invariant every done in 0..bit { halfway[third][done] == moved[done] }
 
       halfway[third][bit] = moved[bit]
     }
-
-    prove halfway[third] == moved
   }
 }
 
@@ -259,11 +248,6 @@ inline fn transpose_bytes(halfway: [[[Plane; 8]; thirds]], bit: Size) -> [[Plane
     spec before = planes
     for byte in 0..4 {
       invariant every done in 0..third { planes[done] == before[done] }
-      invariant every done in 0..byte {
-        every k in 0..lanes {
-          planes[third][done][k] == moved[done][k].rotate_right(8 * done + bit)
-        }
-      }
 
       planes[third][byte] = row_of(k => moved[byte][k].rotate_right(8 * byte + bit))
     }
@@ -281,12 +265,6 @@ inline fn blend<n>(rows: [Row; n], distance: Size, mask: u32) -> [Row; n] {
 
   var blended = [zeros; n]
   for i in 0..n {
-    invariant every done in 0..i {
-      every k in 0..lanes {
-        blended[done][k] == (rows[(done + n - distance) % n][k] & mask) | (rows[done][k] & ~mask)
-      }
-    }
-
     blended[i] = row_of(k => (rows[(i + n - distance) % n][k] & mask) | (rows[i][k] & ~mask))
   }
 

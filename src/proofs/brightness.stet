@@ -150,7 +150,6 @@ proof fn weighing_ends<bits>(
   require wires.brightness.size == bits + 8, is_weighed(red, green, blue, bits + 8, wires)
   claim is_brightness(red, green, blue, wires.brightness)
 
-  unfold is_weighed(red, green, blue, bits + 8, wires)
   prove every k in 0..lanes {
     every slot in 0..32 {
       number_in(wires.brightness, k, slot, bits + 8)
@@ -158,7 +157,6 @@ proof fn weighing_ends<bits>(
     }
   } by {
     sums = sums_at(red, green, blue, k, slot)
-    prove spells(wires.brightness, k, slot, bits + 8, sums.brightness)
     same_bits(number_in(wires.brightness, k, slot, bits + 8), sums.brightness, bits + 8)
   }
 }
@@ -173,9 +171,6 @@ proof fn full_adder(x: u32, y: u32, bit: Int, first: Int, end: Int) {
   claim if bit < first { not has_bit(y, bit) and not carry_into(x, y, bit) }
   claim if bit >= end { not has_bit(x, bit) and not has_bit(y, bit) }
   claim if bit > end { not carry_into(x, y, bit) }
-
-  unfold carry_into(x, y, bit)
-  unfold carry_into(x, y, bit + 1)
 }
 
 // An adder that's given this bit of `x` and of `y` makes that bit of their sum.
@@ -200,7 +195,6 @@ proof fn adds(
   claim has_bit(sum[lane], slot) == has_bit(x +% y, bit)
   claim has_bit(next_carry[lane], slot) == carry_into(x, y, min(bit + 1, end))
 
-  unfold is_added(a, b, carry, sum, next_carry, bit, first, end)
   full_adder(x, y, bit, first, end)
   most_of_votes(a[lane], b[lane], carry[lane], slot)
 }
@@ -295,9 +289,6 @@ proof fn weighs_sample<bits>(
   delays(blues, k, slot, blue, bit, 0)
   delays(greens, k, slot, green, bit, 7)
   prove spells(after.yellow, k, slot, bit, yellow) and spells(after.mix, k, slot, bit, mix)
-  delays(after.yellow, k, slot, yellow, bit, 1)
-  delays(after.mix, k, slot, mix, bit, 1)
-  delays(after.mix, k, slot, mix, bit, 4)
   adds((r, g, had[0], after.yellow[bit], has[0]), k, slot, red, green, bit, 0, bits)
   adds((after.yellow[bit], b, had[1], whites, has[1]), k, slot, yellow, blue, bit, 0, bits + 1)
   mixing = (whites, plane_at(after.yellow, bit - 1), had[2], after.mix[bit], has[2])
@@ -329,7 +320,6 @@ proof fn weighs_bit<bits>(
   require is_pass((red, green, blue), bit, before, after, planes)
   claim is_weighed(red, green, blue, bit + 1, after)
 
-  unfold is_weighed(red, green, blue, bit, before)
   prove every k in 0..lanes {
     every slot in 0..32 {
       has_sums(after, k, slot, bits, bit + 1, sums_at(red, green, blue, k, slot))

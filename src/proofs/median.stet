@@ -130,10 +130,6 @@ proof fn finds_middle(order: Order, pools: [Pool], found: [Int]) {
   last = pools[3].colors[0]
   prove pools[2].colors.has(last) and key_of(last, keys[2]) == found[2]
   prove pools[1].colors.has(last) and key_of(last, keys[1]) == found[1]
-  prove pools[0].colors.has(last) and key_of(last, keys[0]) == found[0]
-  prove identical(pools[1].colors, with_key(pools[0].colors, keys[0], key_of(last, keys[0])))
-  prove identical(pools[2].colors, with_key(pools[1].colors, keys[1], key_of(last, keys[1])))
-  prove identical(pools[3].colors, with_key(pools[2].colors, keys[2], key_of(last, keys[2])))
   counts_by_keys(pools[0].colors, order, keys, last)
   middle_is(pools[0].colors, order, last)
 }
@@ -162,7 +158,6 @@ proof fn near_are_peers<bits, width>(
   everyone_is_each_frame(samples, lane)
   middle_exists(samples.of(lane), :by_brightness)
   samples_fit(samples, samples.everyone, lane)
-  prove center < 1 << (bits + 8)
   among_filters(
     samples,
     samples.everyone,

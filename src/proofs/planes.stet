@@ -102,8 +102,6 @@ proof fn borrows_go_up<bits>(
   } by {
     higher_bit_decides(number_in(planes, lane, slot, bits), low, bit)
     higher_bit_decides(high, number_in(planes, lane, slot, bits), bit)
-    most_of_votes(~planes[bit][lane], all_or_none(has_bit(low, bit)), below, slot)
-    most_of_votes(planes[bit][lane], all_or_none(not has_bit(high, bit)), above, slot)
   }
 }
 
@@ -237,7 +235,6 @@ proof fn low_sum_goes_up<bits>(
 
   ones_at_counts(values, set, lane, bit, set.size)
   low_sum_adds_bit(values, set, lane, bit, group_frames * set.size)
-  prove ones <<% bit == (1 << bit) * ones by { cases bit }
 }
 
 proof fn low_sum_ends<bits>(values: [Values<bits>], set: [Plane], lane: Lane) {

@@ -16,33 +16,20 @@ proof fn count_apart<T: Exact>(
   claim items.count(one) + items.count(other) <= items.count(whole)
 }
 
-proof fn colors_never_tie(a: Color, b: Color, order: Order) {
-  claim if place(a, order) == place(b, order) { a == b }
-}
-
 proof fn one_middle(samples: [Color], order: Order, a: Color, b: Color) {
   require is_middle(samples, order, a), is_middle(samples, order, b)
   claim place(a, order) >= place(b, order)
-
-  if place(a, order) < place(b, order) {
-    count_grows(
-      samples,
-      sample => place(sample, order) <= place(a, order),
-      sample => place(sample, order) < place(b, order),
-    )
-  }
 }
 
 pub proof fn middle_is(samples: [Color], order: Order, color: Color) {
   require is_middle(samples, order, color)
   claim middle(samples, order) == color
 
-  unfold middle(samples, order)
   found = middle(samples, order)
-  prove is_middle(samples, order, found)
+
+  // Neither comes before the other, and different colors never tie.
   one_middle(samples, order, color, found)
   one_middle(samples, order, found, color)
-  colors_never_tie(color, found, order)
 }
 
 // Lowers the limit until no more than half of the samples are below it.
@@ -67,21 +54,12 @@ proof fn middle_is_below(samples: [Color], order: Order, limit: Int) {
       sample => place(sample, order) < limit - 1,
       sample => place(sample, order) < place(color, order),
     )
-    middle_is(samples, order, color)
-  } else {
-    count_same(
-      samples,
-      sample => place(sample, order) < limit,
-      sample => place(sample, order) < limit - 1,
-    )
   }
 }
 
 pub proof fn middle_exists(samples: [Color], order: Order) {
   require samples.size > 0
   claim is_middle(samples, order, middle(samples, order))
-
-  prove samples.count(sample => place(sample, order) < 1 << 56) == samples.size
 
   middle_is_below(samples, order, 1 << 56)
 }
@@ -91,7 +69,6 @@ pub proof fn median_is_its_own_peer(samples: [Color], window: Int) {
   claim peers_of(samples, median(samples), window).size > 0
 
   middle_exists(samples, :by_brightness)
-  prove peers_of(samples, median(samples), window).has(median(samples))
 }
 
 pub proof fn choice_is_a_peer(samples: [Color], tolerance: Int, window: Int) {
@@ -100,16 +77,12 @@ pub proof fn choice_is_a_peer(samples: [Color], tolerance: Int, window: Int) {
   claim samples.has(choice(samples, tolerance, window))
   claim is_within(luma(choice(samples, tolerance, window)), luma(median(samples)), 256 * window)
 
-  middle_exists(samples, :by_brightness)
-  median_is_its_own_peer(samples, window)
   middle_exists(peers_of(samples, median(samples), window), :by_channels)
 }
 
 pub proof fn sample_agrees_with_itself(samples: [Color], color: Color, tolerance: Int) {
   require samples.has(color), tolerance >= 0
   claim agreeing_with(samples, color, tolerance).size > 0
-
-  prove agreeing_with(samples, color, tolerance).has(color)
 }
 
 proof fn median_splits(samples: [Color], low: Int, high: Int) {
@@ -136,36 +109,16 @@ proof fn majority_is_median(samples: [Color], color: Color) {
   require 2 * samples.count(sample => sample == color) > samples.size
   claim median(samples) == color
 
-  center = place(color, :by_brightness)
-  count_range(samples, sample => sample == color)
-  count_grows(samples, sample => sample == color, sample => place(sample, :by_brightness) <= center)
-  count_apart(
-    samples,
-    sample => sample == color,
-    sample => place(sample, :by_brightness) < center,
-    _ => true,
-  )
   middle_is(samples, :by_brightness, color)
-}
-
-proof fn count_ignores_order(a: [Color], b: [Color], test: fn(Color) -> Bool) {
-  require is_permutation(a, b)
-  claim a.count(test) == b.count(test)
-
-  permutation_filter(a, b, test)
-  permutation_size(a.filter(test), b.filter(test))
 }
 
 proof fn middle_ignores_order(a: [Color], b: [Color], order: Order) {
   require is_permutation(a, b)
   claim middle(a, order) == middle(b, order)
 
-  permutation_size(a, b)
   if a.size > 0 {
     middle_exists(a, order)
     color = middle(a, order)
-    count_ignores_order(a, b, sample => place(sample, order) < place(color, order))
-    count_ignores_order(a, b, sample => place(sample, order) <= place(color, order))
     middle_is(b, order, color)
   }
 }
@@ -175,38 +128,20 @@ proof fn agreement_ignores_order(a: [Color], b: [Color], color: Color, tolerance
 
   spec (of_a, of_b) = (agreeing_with(a, color, tolerance), agreeing_with(b, color, tolerance))
   claim is_permutation(of_a, of_b) and of_a.size == of_b.size
-
-  permutation_filter(a, b, sample => agrees(sample, color, tolerance))
-  permutation_size(of_a, of_b)
 }
 
 proof fn choice_ignores_order(a: [Color], b: [Color], tolerance: Int, window: Int) {
   require is_permutation(a, b)
   claim choice(a, tolerance, window) == choice(b, tolerance, window)
 
-  permutation_size(a, b)
-  middle_ignores_order(a, b, :by_brightness)
   color = median(a)
-  permutation_filter(a, b, sample => is_within(luma(sample), luma(color), 256 * window))
   middle_ignores_order(peers_of(a, color, window), peers_of(b, color, window), :by_channels)
   agreement_ignores_order(a, b, color, tolerance)
-  agreement_ignores_order(a, b, stand_in(a, window), tolerance)
 }
 
 proof fn average_ignores_order(a: [Color], b: [Color]) {
   require is_permutation(a, b)
   claim average(a) == average(b)
-
-  permutation_size(a, b)
-  permutation_sum(a, b, sample => Int(sample.red))
-  permutation_sum(a, b, sample => Int(sample.green))
-  permutation_sum(a, b, sample => Int(sample.blue))
-}
-
-pub proof fn rounding_stays_between(sum: Int, count: Int, low: Int, high: Int) {
-  require count > 0, low * count <= sum <= high * count, 0 <= low, high <= 65_535
-  claim low <= rounded(sum, count) <= high
-  claim rounded(sum, count) == (2 * sum + count) / (2 * count)
 }
 
 proof fn channel_agrees(samples: [Color], channel: fn(Color) -> Int, center: u16, tolerance: Int) {
@@ -216,10 +151,6 @@ proof fn channel_agrees(samples: [Color], channel: fn(Color) -> Int, center: u16
   }
 
   claim is_within(rounded(samples.sum(channel), samples.size), center, tolerance)
-
-  (low, high) = (max(center - tolerance, 0), min(center + tolerance, 65_535))
-  sum_bounds(samples, channel, low, high)
-  rounding_stays_between(samples.sum(channel), samples.size, low, high)
 }
 
 proof fn average_agrees(samples: [Color], color: Color, tolerance: Int) {
@@ -238,5 +169,4 @@ pub proof fn some_sample_agrees(samples: [Color], policy: Policy, top: u16) {
 
   tolerance = tolerance_of(policy, top)
   choice_is_a_peer(samples, tolerance, min(Int(top) / 255, tolerance))
-  sample_agrees_with_itself(samples, chosen(samples, policy, top), tolerance)
 }

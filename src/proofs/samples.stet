@@ -26,7 +26,6 @@ pub proof fn everyone_is_each_frame<bits>(samples: Samples<bits>, lane: Lane) {
   claim samples.of(lane).size == samples.frames
   claim every frame in 0..samples.frames { samples.of(lane)[frame] == samples.color(lane, frame) }
 
-  unfold samples.among(samples.everyone, lane)
   prove every frames in 0..=group_frames * samples.everyone.size {
     colors = among_first(samples, samples.everyone, lane, frames)
     colors.size == min(frames, samples.frames)
@@ -40,17 +39,11 @@ pub proof fn samples_fit<bits>(samples: Samples<bits>, set: [Plane], lane: Lane)
   }
 
   unfold samples.among(set, lane)
-  prove every frames in 0..=group_frames * set.size {
-    every color in among_first(samples, set, lane, frames) {
-      color.red < 1 << bits and color.green < 1 << bits and color.blue < 1 << bits
-    }
-  }
 }
 
 pub proof fn among_has_size<bits>(samples: Samples<bits>, set: [Plane], lane: Lane) {
   claim samples.among(set, lane).size == size_of(set, lane)
 
-  unfold samples.among(set, lane)
   prove every frames in 0..=group_frames * set.size {
     among_first(samples, set, lane, frames).size
       == range_list(0, frames).count(frame => has_frame(set, lane, frame))
@@ -72,8 +65,6 @@ pub proof fn among_filters<bits>(
 
   claim samples.among(subset, lane) == samples.among(set, lane).filter(test)
 
-  unfold samples.among(set, lane)
-  unfold samples.among(subset, lane)
   prove every frames in 0..=group_frames * set.size {
     among_first(samples, subset, lane, frames)
       == among_first(samples, set, lane, frames).filter(test)
@@ -93,7 +84,6 @@ proof fn among_sums_channel<bits>(
 
   claim samples.among(set, lane).sum(channel) == sum_of(values, set, lane)
 
-  unfold samples.among(set, lane)
   prove every frames in 0..=group_frames * set.size {
     among_first(samples, set, lane, frames).sum(channel) == range_list(0, frames).sum(frame => {
       if has_frame(set, lane, frame) { Int(value_of(values, lane, frame)) } else { 0 }
@@ -122,7 +112,6 @@ pub proof fn among_counts<bits>(
     has_frame(set, lane, frame) and test(samples.color(lane, frame))
   })
 
-  unfold samples.among(set, lane)
   prove every frames in 0..=group_frames * set.size {
     among_first(samples, set, lane, frames).count(test) == range_list(0, frames).count(frame => {
       has_frame(set, lane, frame) and test(samples.color(lane, frame))

@@ -85,31 +85,6 @@ spec fn is_narrowed<bits>(
       })
 }
 
-proof fn narrowing_starts<bits>(
-  values: [Values<bits>],
-  lane: Lane,
-  candidates: [Plane],
-  rank: u32,
-) {
-  claim is_narrowed(values, lane, candidates, rank, bits, 0, candidates, rank)
-}
-
-proof fn narrowing_ends<bits>(
-  values: [Values<bits>],
-  lane: Lane,
-  candidates: [Plane],
-  rank: u32,
-  found: u32,
-  left: [Plane],
-  left_rank: u32,
-) {
-  require left.size == candidates.size
-  require is_narrowed(values, lane, candidates, rank, 0, found, left, left_rank)
-  claim if rank < size_of(candidates, lane) {
-    is_selection(values, lane, candidates, rank, found, left, left_rank)
-  }
-}
-
 proof fn bit_halves_range(found: u32, bit: Int) {
   require 0 <= bit < 24, found & ((u32(1) << (bit + 1)) - 1) == 0
   claim 1 << (bit + 1) == 2 * (1 << bit)
@@ -178,12 +153,6 @@ proof fn narrows<bits>(
         == (has_frame(left, lane, frame) and has_bit(value_of(values, lane, frame), bit) == is_one)
     } by {
       matching_keeps_bit(values, lane, left, bit, wanted, is_one, frame)
-    }
-
-    prove every frame in 0..group_frames * values.size {
-      if has_frame(left, lane, frame) {
-        has_bit(value_of(values, lane, frame), bit) == (value_of(values, lane, frame) >= middle)
-      }
     }
 
     count_splits(
@@ -272,7 +241,6 @@ proof fn reads_bit<bits>(
   claim is_read_off(values, set, lane, bit + 1, next_found, conflicts | min(with_one, with_zero))
 
   prove found | (u32(1) << bit) == found + (1 << bit)
-  prove next_found < 1 << (bit + 1)
   if conflicts | min(with_one, with_zero) == 0 {
     prove conflicts == 0 and (with_one == 0 or with_zero == 0)
     prove every frame in 0..group_frames * set.size {
@@ -281,9 +249,7 @@ proof fn reads_bit<bits>(
       }
     } by {
       (word, plane) = (set[frame / 32][lane], values[frame / 32][bit][lane])
-      prove (with_one != 0 or word & plane == 0) and (with_zero != 0 or word & ~plane == 0)
       prove has_bit(plane, frame % 32) == (with_one != 0)
-      prove has_bit(value_of(values, lane, frame), bit) == (with_one != 0)
       one_more_bit(value_of(values, lane, frame), bit)
     }
   }
@@ -302,9 +268,4 @@ proof fn read_off_value_is_selected<bits>(
   prove every frame in 0..group_frames * set.size {
     if has_frame(set, lane, frame) { value_of(values, lane, frame) == found }
   }
-
-  count_range(
-    frames_of(set.size),
-    frame => has_frame(set, lane, frame) and value_of(values, lane, frame) < found,
-  )
 }

@@ -81,15 +81,6 @@ proof fn stores_pixel<bits>(
   require is_added(old_map, map, pixel * 3, :one_byte, color_of(word_for(finished, marks, pixel)))
 
   claim are_stored<bits>(picture, map, finished, marks, pixel + 1)
-
-  unfold are_stored<bits>(old_picture, old_map, finished, marks, pixel)
-  prove every done in 0..pixel {
-    color_from(picture, done * size, depth) == color_from(old_picture, done * size, depth)
-      and color_from(map, done * 3, :one_byte) == color_from(old_map, done * 3, :one_byte)
-  } by {
-    same_bytes(picture, done * size, old_picture, done * size, depth)
-    same_bytes(map, done * 3, old_map, done * 3, :one_byte)
-  }
 }
 
 // What `put_tile` does.
@@ -165,13 +156,8 @@ proof fn finished_pixel<bits>(
   claim (word_for(finished, marks, pixel) == 255)
     == (map_pixel(samples, job.policy, job.top) == flag)
 
-  unfold color_for(finished, pixel)
-  unfold word_for(finished, marks, pixel)
   rules.some_sample_agrees(samples, job.policy, job.top)
   if bits == 8 { picture_stays_in_range(samples, job.policy, job.top, 255) }
-  word = word_for(finished, marks, pixel)
-  prove word < 1 << 24
-  prove (word == 255) == (color_of(word) == flag)
 }
 
 proof fn adds_tile<bits>(
@@ -195,26 +181,17 @@ proof fn adds_tile<bits>(
 
   claim has_pixels<bits>(after, job, first_pixel + pixels)
 
-  unfold has_pixels<bits>(before, job, first_pixel)
   picture = after.picture[first_pixel * size..][..194]
   map = after.map[first_pixel * 3..][..3 * pixels + 2]
   unfold are_stored<bits>(picture, map, finished, marks, pixels)
   prove every pixel in 0..pixels {
     is_finished(finished[pixel % batches], pixel / batches, job, first_pixel + pixel)
-  } by {
-    prove pixel == pixel / batches * batches + pixel % batches
   }
 
   prove every pixel in 0..first_pixel + pixels { has_pixel<bits>(after, job, pixel) } by {
-    if pixel < first_pixel {
-      prove has_pixel<bits>(before, job, pixel)
-      same_bytes(after.picture, pixel * size, before.picture, pixel * size, depth)
-      same_bytes(after.map, pixel * 3, before.map, pixel * 3, :one_byte)
-    } else {
+    if pixel < first_pixel {} else {
       at = pixel - first_pixel
       finished_pixel<bits>(job, first_pixel, finished, marks, at)
-      same_bytes(after.picture, pixel * size, picture, at * size, depth)
-      same_bytes(after.map, pixel * 3, map, at * 3, :one_byte)
     }
   }
 
@@ -258,9 +235,4 @@ proof fn drops_padding<bits>(padded: Stacked, stacked: Stacked, job: Job, pixels
   claim stacked.is_made_of(strip, job.top, job.policy)
 
   unfold has_pixels<bits>(padded, job, pixels)
-  prove every pixel in 0..strip.pixels { has_pixel<bits>(stacked, job, pixel) } by {
-    prove has_pixel<bits>(padded, job, pixel)
-    same_bytes(stacked.picture, pixel * size, padded.picture, pixel * size, depth_of(bits))
-    same_bytes(stacked.map, pixel * 3, padded.map, pixel * 3, :one_byte)
-  }
 }

@@ -43,8 +43,6 @@ proof fn rotation_moves_bit(word: u32, turn: Int, at: Int) {
 proof fn word_has_bytes(bytes: [u8], at: Size, byte: Int, bit: Int) {
   require at + 4 <= bytes.size <= 1 << 56, 0 <= byte < 4, 0 <= bit < 8
   claim has_bit(bytes.load_le32(at), 8 * byte + bit) == has_bit(bytes[at + byte], bit)
-
-  cases byte
 }
 
 // The row has the words that begin at `at`, each rotated left.
@@ -91,7 +89,6 @@ proof fn three_blends(rows: [Row; 8], moved: [Row; 8], i: Int, k: Lane, at: Int)
   blend_moves_bit(twice, 4, 0xf0f0_f0f0, moved, i, k, at)
   blend_moves_bit(once, 2, 0xcccc_cccc, twice, second, k, at)
   blend_moves_bit(rows, 1, 0xaaaa_aaaa, once, first, k, at)
-  prove (i + 8 - at % 8) % 8 == if at % 2 == 1 { (first + 7) % 8 } else { first }
 }
 
 proof fn sorts_bits(
@@ -138,17 +135,6 @@ spec fn has_block(planes: [[Plane; 8]; thirds], source: Source, group: Int, bloc
     or (0 <= first * source.stride <= source.bytes.size and every third in 0..thirds {
       has_third(planes[third], source.bytes[first * source.stride..], source.stride, block, third)
     })
-}
-
-proof fn block_is_in_strip(planes: [[Plane; 8]; thirds], source: Source, group: Int, block: Int) {
-  spec start = (32 * group + 8 * block) * source.stride
-
-  require 0 <= start <= source.bytes.size
-  require every third in 0..thirds {
-    has_third(planes[third], source.bytes[start..], source.stride, block, third)
-  }
-
-  claim has_block(planes, source, group, block)
 }
 
 // Plane `byte` has the bits that the blocks' halfway planes have for that byte of a word.
@@ -206,8 +192,6 @@ proof fn joins_blocks(
     rotation_moves_bit(moved[byte][k], 8 * byte + bit, slot)
     blend_moves_bit(paired, 2, u32(0xffff_0000).rotate_left(bit), moved, byte, k, at)
     blend_moves_bit(rows, 1, u32(0xff00_ff00).rotate_left(bit), paired, first, k, at)
-    prove (4 - block) % 4 == if steps % 2 == 1 { (first + 3) % 4 } else { first }
-    prove rows[(4 - block) % 4] == halfway[block][third][bit]
   }
 }
 
@@ -263,11 +247,23 @@ proof fn gathers_column(
       (third, lane, byte, block, frame) = (word / 16, word % 16, column % 4, slot / 8, slot % 8)
       prove 64 * third + 4 * lane + byte == 12 * k + column
       unfold has_bytes(planes[third], halfway, bit, third)
-      prove has_bit(plane[k], slot)
-        == has_bit(halfway[block][third][bit][lane], halfway_place(byte, bit, slot))
       block_has_bit(halfway[block], source, group, block, frame, third, lane, byte, bit)
     }
   }
+}
+
+proof fn byte_of_block(source: Source, first: Int, frame: Int, offset: Int) {
+  spec start = first * source.stride
+
+  require 0 <= start <= source.bytes.size, source.stride >= 0, frame >= 0, offset >= 0
+
+  claim byte_at(source.bytes[start..], frame * source.stride + offset)
+    == source.byte(first + frame, offset)
+
+  // These keep the search short.
+  unfold source.byte(first + frame, offset)
+  prove (first + frame) * source.stride == start + frame * source.stride
+  prove frame * source.stride >= 0
 }
 
 proof fn block_has_bit(
@@ -289,12 +285,13 @@ proof fn block_has_bit(
   claim has_bit(planes[third][bit][lane], halfway_place(byte, bit, 8 * block + frame))
     == has_bit(source.byte(first + frame, 64 * third + 4 * lane + byte), bit)
 
+  // These keep the search short.
   unfold has_block(planes, source, group, block)
   bytes = source.bytes[first * source.stride..]
   unfold has_third(planes[third], bytes, source.stride, block, third)
-  unfold source.byte(first + frame, 64 * third + 4 * lane + byte)
-  prove byte_at(bytes, frame * source.stride + 64 * third + 4 * lane + byte)
-    == source.byte(first + frame, 64 * third + 4 * lane + byte)
+  prove has_bit(planes[third][bit][lane], halfway_place(byte, bit, 8 * block + frame))
+    == has_bit(byte_at(bytes, frame * source.stride + 64 * third + 4 * lane + byte), bit)
+  byte_of_block(source, first, frame, 64 * third + 4 * lane + byte)
 }
 
 // Where a tile keeps the planes of one of a lane's 12 bytes.
@@ -349,11 +346,6 @@ spec fn are_loaded<bits>(values: [Values<bits>], source: Source, planes: Int) ->
   }
 }
 
-proof fn rows_are_apart(width: Int, row: Int, at: Int, other_row: Int, other_at: Int) {
-  require 0 <= at < width, 0 <= other_at < width
-  claim if row * width + at == other_row * width + other_at { row == other_row and at == other_at }
-}
-
 proof fn loads_plane<bits>(
   before: [Values<bits>],
   after: [Values<bits>],
@@ -384,15 +376,6 @@ proof fn loads_plane<bits>(
           or is_column(plane_for(after, groups, g, b, c), source, g, b, c)
       }
     }
-  } by {
-    unfold plane_for(after, groups, g, b, c)
-    unfold plane_for(before, groups, g, b, c)
-    rows_are_apart(groups, c / (bits / 8), g, column / (bits / 8), group)
-    if (8 * g + b) * 12 + c < done {
-      prove plane_for(after, groups, g, b, c) == plane_for(before, groups, g, b, c)
-    } else if (8 * g + b) * 12 + c == done {
-      prove g == group and b == bit and c == column
-    }
   }
 }
 
@@ -420,7 +403,6 @@ proof fn has_value<bits>(values: [Values<bits>], source: Source, index: Int, k: 
     == source.value(bits, frame, k, index)
 
   (group, slot) = (frame / 32, frame % 32)
-  prove 0 <= index * groups + group < values.size by { cases index }
   planes = values[index * groups + group]
   unfold are_loaded(values, source, 96 * groups)
   prove every place in 0..bits {
@@ -428,10 +410,7 @@ proof fn has_value<bits>(values: [Values<bits>], source: Source, index: Int, k: 
   } by {
     (bit, column) = (place % 8, if bits == 8 { index } else { 2 * index + Int(place < 8) })
     prove is_column(plane_for(values, groups, group, bit, column), source, group, bit, column)
-    unfold plane_for(values, groups, group, bit, column)
     prove plane_for(values, groups, group, bit, column) == planes[place]
-    unfold is_column(planes[place], source, group, bit, column)
-    prove has_bit(planes[place][k], slot) == has_bit(source.byte(frame, 12 * k + column), bit)
     at = 12 * k + 2 * index
     two_bytes_have_bits(source.byte(frame, at), source.byte(frame, at + 1), place)
   }
@@ -472,7 +451,6 @@ proof fn has_color<bits>(
   has_value(values, source, 3 * batch, k, frame)
   has_value(values, source, 3 * batch + 1, k, frame)
   has_value(values, source, 3 * batch + 2, k, frame)
-  cases batch
 }
 
 proof fn has_pixel<bits>(
@@ -502,9 +480,6 @@ proof fn has_pixel<bits>(
     prove every offset in 0..192 {
       source.byte(frame, offset) == byte_at(strip.bytes, frame * strip.stride + start + offset)
     }
-
-    at = frame * strip.stride + pixel * strip.depth.pixel_bytes
-    prove samples.color(k, frame) == color_from(strip.bytes, at, strip.depth)
   }
 }
 
@@ -515,7 +490,4 @@ proof fn block_fits(strip: Strip, first_pixel: Size, first_frame: Int) {
   require 0 <= first_frame < strip.frames, first_frame % block_frames == 0
 
   claim start + first_frame * strip.stride + 7 * strip.stride + tile_bytes <= strip.bytes.size
-
-  prove start + tile_bytes <= strip.stride
-  prove first_frame + 8 <= (strip.frames + 7) / 8 * 8
 }

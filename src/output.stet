@@ -14,6 +14,11 @@ pub type Output { writer: Writer? }
 
 // Saves what `fill` adds, as `io.save_with` does: the file is replaced whole or not at all.
 pub fn Output.save<E>(path: Path, fill: fn(edit Output) fails E | io.Error) fails E | io.Error {
+  // It changes no other file, though `fill` may.
+  claim before io.save_with(path: saved) { saved == path } except [fill]
+  claim before file_changes.save_by_writer(path: saved) { saved == path } except [fill]
+  claim never uses files except [files.read, io.save_with, file_changes.save_by_writer, fill]
+
   // `save_with` accepts /dev/null, and refuses every other device before it calls its function.
   if io.stat(path)?.kind is some(:char_device) {
     return io.save_with(path, _ => {

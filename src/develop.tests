@@ -100,3 +100,15 @@ test "wherever the power is cut among the syncs, the outputs are whole" {
   Disk.restart(each(0..10))
   expect_whole_outputs(has_succeeded)
 }
+
+// The outputs are smaller than the usual space between syncs, as the end of any picture is.
+fn develop_as_usual(frames: Frames) {
+  _ = develop(frames, Policy { mode: :median, tolerance: 16, min_agreeing: 1 }, 1, "out", "map")
+}
+
+test "a disk that has room for just one output leaves both old ones" {
+  frames = open_beside_old_outputs()
+  Fs.free_bytes = 30
+  expect develop_as_usual(frames) fails io.Error { reason: :full, .. }
+  expect io.read("out") == "old".bytes and io.read("map") == "old".bytes
+}

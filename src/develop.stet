@@ -97,6 +97,13 @@ pub fn develop(
   claim stack_strips.calls.size <= 1
   claim never uses Frames.read_strip except [stack_strips]
 
+  // Neither is replaced until both are on the disk, so one can't be left out for lack of room.
+  claim before Disk.publish(_, _, _) {
+    after stack_strips(_, _, _, _) returned done {
+      done.picture.is_synced() and done.map.is_synced()
+    }
+  }
+
   // It writes no other files.
   claim before Output.save(path, _) { path == picture_path or path == map_path }
   claim never uses files except [files.read, Output.save, Output.add]

@@ -112,3 +112,26 @@ test "a disk that has room for just one output leaves both old ones" {
   expect develop_as_usual(frames) fails io.Error { reason: :full, .. }
   expect io.read("out") == "old".bytes and io.read("map") == "old".bytes
 }
+
+test "however little room there is, both outputs are replaced or neither is" {
+  frames = open_beside_old_outputs()
+  room = each(0..50)
+  Fs.free_bytes = room
+  if room >= 2 * tall_file("rgb").size {
+    develop_as_usual(frames)
+    expect_whole_outputs(has_succeeded: true)
+  } else {
+    expect develop_as_usual(frames) fails io.Error { reason: :full, .. }
+    expect io.read("out") == "old".bytes and io.read("map") == "old".bytes
+  }
+
+  expect io.list_names(".") == ["frame", "map", "out"]
+}
+
+// Nothing that's left to do once the map is in place should be able to lose the picture's bytes.
+test "no output is replaced until a sync of each has succeeded" {
+  frames = open_beside_old_outputs()
+  Fs.syncs_before_failure = each(0..2)
+  expect develop_as_usual(frames) fails io.Error { .. }
+  expect io.read("out") == "old".bytes and io.read("map") == "old".bytes
+}

@@ -37,6 +37,15 @@ pub fn Output.save<E>(path: Path, fill: fn(edit Output) fails E | io.Error) fail
 // Moves the output out of `fill`'s parameter. It has to be put back before `fill` returns.
 pub fn Output.take(edit self) -> Output { Output { writer: @writer.take() } }
 
+// A sync of this output's file has succeeded.
+pub spec fn Output.is_synced(self) -> Bool {
+  if @writer is some(writer) {
+    any Writer.sync(synced) returned _ { synced.name == writer.name }
+  } else {
+    true
+  }
+}
+
 // Syncs each time that the file passes a multiple of `sync_bytes`.
 pub fn Output.add(edit self, bytes: [u8], sync_bytes: SyncBytes = usual_sync_bytes) {
   // A sync that fails may have lost bytes that a later one wouldn't report.

@@ -39,7 +39,9 @@
 - A frame that changes during the run fails it, though that may not be noticed until the end.
 - An output that's also a frame or the other output is refused, as is a `--min-agreeing` above the
   number of frames. Any other file with an output's name is replaced. One output may be /dev/null.
-- The map is replaced just before the picture, so a crash between the two leaves the new map beside
-  the old picture. Two runs at once that name the same outputs may leave one file from each.
+- Both outputs are written in full before either is replaced, so a disk without room for them leaves
+  both old ones. The map is replaced just before the picture, so a crash or a disk error between the
+  two leaves the new map beside the old picture. Two runs at once that name the same outputs may
+  leave one file from each.
 - A run that's killed leaves a hidden temporary file beside each output, which the next run removes.
 - A `--strip-rows` that needs more memory than there is ends the run with exit code 102.

@@ -1,5 +1,6 @@
 // Works down the frames a strip at a time, on every core, and saves the picture and the map.
 import cores
+import file_changes { Writer }
 import io
 import ./color { Color }
 import ./frames { Frames }
@@ -106,7 +107,7 @@ pub fn develop(
 
   // It writes no other files.
   claim before Output.save(path, _) { path == picture_path or path == map_path }
-  claim never uses files except [files.read, Output.save, Output.add]
+  claim never uses files except [files.read, Output.save, Output.add, Writer.sync]
 
   var flagged: Size = 0
   Output.save(picture_path, (edit picture) => Output.save(map_path, (edit map) => {
@@ -116,6 +117,10 @@ pub fn develop(
     var done = stack_strips(frames, policy, strip_pixels, start)
     frames.refuse_changes()
     (picture, map, flagged) = (done.picture.take(), done.map.take(), done.flagged)
+
+    // Each save would sync its own file, but the picture's only does so after the map is in place.
+    picture.sync()
+    map.sync()
   }))
 
   flagged

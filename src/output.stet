@@ -57,3 +57,8 @@ pub fn Output.add(edit self, bytes: [u8], sync_bytes: SyncBytes = usual_sync_byt
     if writer.position() / sync_bytes > before / sync_bytes { writer.sync() }
   }
 }
+
+// Puts all that has been added on the disk. Until then, the disk may turn out to have no room.
+pub fn Output.sync(edit self) {
+  if edit @writer is some(writer) { writer.sync() }
+}

@@ -1,5 +1,6 @@
 import system { FakeDisk }
 import tasks
+import unix
 import ./scenes { Scene, make_scene, ppm_file }
 
 with Fs, Disk, FileInfo, FileControl = FakeDisk.new()
@@ -76,4 +77,25 @@ test "a frame that's cut short is noticed as it's read" {
   frames = open_two_pixels(keep_open: each(0..=2))
   io.open_to_write("b").resize(12)
   expect frames.strip_at(0, 1) fails io.Error { path: "b", reason: :changed, .. }
+}
+
+test "with no limit on open files, every frame can stay open" {
+  Process.resource_limit.answer_next(:ok(unix.unlimited, unix.unlimited))
+  expect room_for_open_files() >= 65_535
+}
+
+// Opens a square frame several times. The disk has only its header, but reports its whole size, as
+// it would for a sparse file.
+fn open_sparse(side: Size, times: Size) -> Frames {
+  header = Format { width: side, height: side, max_value: 255 }.header_text()
+  Fs.files["a"] = concat([header, "x".repeat(first_read_bytes)])
+  stat = io.Stat { ..io.open("a").stat(), size: header.size + 3 * side * side }
+  for _ in 0..times { Disk.stat_file.answer_next(:ok(stat)) }
+  Frames.open(List.filled<Path>(times, "a"), keep_open: 0)
+}
+
+test "frames with more bytes than a size can count are refused, alone or together" {
+  expect open_sparse(1 << 27, 1).format.width == 1 << 27
+  (side, times) = each((1 << 28, 1), (1 << 27, 2))
+  expect open_sparse(side, times) fails io.Error { path: "a", reason: :too_large, .. }
 }

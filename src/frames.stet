@@ -1,5 +1,6 @@
 // The frames on disk. Their files stay open if the system's limit on open files has room. The rest
 // are opened for each read, which is slower, so that limit doesn't limit the number of frames.
+must only panic explicitly
 
 import cores
 import io
@@ -13,9 +14,18 @@ import ./strip { FrameCount, Strip }
 pub type Frames { pub readonly format: Format, pub readonly count: FrameCount, files: List<Frame> }
   claim @files.size == @count
   claim every frame in @files { frame.header.format == @format }
+  // So no offset in a frame, or size of a strip, overflows.
+  claim raster_bytes(@format) <= max_total_bytes / @count
 
 type Frame { path: Path, stat: io.Stat, header: Header, kept_open: io.File? }
   claim if @kept_open is some(file) { file.name == @path.display() }
+
+// The most that a Size can count.
+const max_total_bytes = 1 << 56
+
+spec fn raster_bytes(format: Format) -> Int {
+  format.width * format.height * format.depth().pixel_bytes
+}
 
 pub spec fn Frames.name(self, index: Int) -> [u8] {
   require 0 <= index < @count
@@ -50,6 +60,7 @@ pub fn room_for_open_files() -> Size {
 // Reads every frame's header, so that nearly all bad frames are found before the work begins. The
 // first `keep_open` frames stay open.
 pub fn Frames.open(paths: [Path], keep_open: Size) -> Frames {
+  require 1 <= paths.size <= 65_535
   claim if succeeds {
     result.count == paths.size
       and every index, path in paths { result.name(index) == path.display() }

@@ -34,7 +34,7 @@
 - A flagged pixel still gets its median or mean in the picture, and flags don't change the exit code.
 - The map's gray is the share of frames that disagree, out of 255, rounded up.
 - A run takes up to 65,535 frames, which is what its 32-bit sums hold. A file that's named twice
-  counts twice.
+  counts twice. Frames that come to over 2^56 bytes in all are refused as too large.
 - A frame has to be a regular file with one picture in it, and nothing after its last pixel.
 - A frame that changes during the run fails it, though that may not be noticed until the end.
 - An output that's also a frame or the other output is refused, as is a `--min-agreeing` above the

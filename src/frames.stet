@@ -54,7 +54,7 @@ const other_files = 32
 // been started with files open, and each core needs one for the frames that don't stay open.
 pub fn room_for_open_files() -> Size {
   :ok(limit, _) = Process.resource_limit(:files) else return 0
-  max(limit / 2 - cores.count() - other_files, 0)
+  (limit / 2 - cores.count() - other_files).clamp(0, 65_535)
 }
 
 // Reads every frame's header, so that nearly all bad frames are found before the work begins. The
@@ -69,10 +69,13 @@ pub fn Frames.open(paths: [Path], keep_open: Size) -> Frames {
   count = FrameCount(paths.size)
   var files = List<Frame>()
   for path in paths {
+    invariant every frame in files { raster_bytes(frame.header.format) <= max_total_bytes / count }
+
     file = io.open(path)
     stat = file.stat()
     if stat.kind is :folder { fail file.error(:is_folder) }
     if stat.kind is not :file { fail file.error(:not_file) }
+    if not (0 <= stat.size <= max_total_bytes / count) { fail file.error(:too_large) }
     header = read_header(file, stat.size)
     if files.first() is some(first) and header.format != first.header.format {
       reason = "it's {describe(header.format)}, but the first is {describe(first.header.format)}"
@@ -87,6 +90,8 @@ pub fn Frames.open(paths: [Path], keep_open: Size) -> Frames {
 }
 
 fn read_header(file: io.File, file_size: Size) -> Header {
+  claim if succeeds { raster_bytes(result.format) <= file_size }
+
   var size = min(first_read_bytes, file_size)
   loop {
     decreases file_size - size

@@ -28,6 +28,9 @@ pub fn strip_pixels(format: Format, frames: FrameCount, rows: StripRows?) -> Str
     result <= format.width or result * frames * format.depth().pixel_bytes <= 32 << 20
   }
 
+  // And however wide a row is, a strip has at most 48 KB of each frame.
+  claim if rows is none { result * format.depth().pixel_bytes <= 48 << 10 }
+
   if rows is some(height) { return min(height, format.height) * format.width }
 
   pixel_bytes = format.depth().pixel_bytes
@@ -104,6 +107,13 @@ pub fn develop(
       done.picture.is_synced() and done.map.is_synced()
     }
   }
+
+  // Nor is either replaced after a write or a sync has failed, which may have lost some of it.
+  claim before Disk.publish(_, _, _) { Writer.add never failed and Writer.sync never failed }
+
+  // Every strip is of this size, and is made from these frames by this policy.
+  claim before Strip.new(_, pixels, _) { pixels == strip_pixels }
+  claim before make_part(used, rule, _, _) { rule == policy and used.are_named_like(frames) }
 
   // It writes no other files.
   claim before Output.save(path, _) { path == picture_path or path == map_path }

@@ -33,6 +33,10 @@ pub spec fn Frames.name(self, index: Int) -> [u8] {
   @files[index].path.display()
 }
 
+pub spec fn Frames.are_named_like(self, other: Frames) -> Bool {
+  @count == other.count and every index in 0..@count { @name(index) == other.name(index) }
+}
+
 // The color that a frame has at one of its pixels, if this is what its file holds.
 pub spec fn Frames.color(self, index: Int, contents: [u8], pixel: Int) -> Color {
   require 0 <= index < @count

@@ -73,6 +73,11 @@ fn run(options: Options) {
       and policy.min_agreeing == (options.min_agreeing else frames.count / 2 + 1)
   }
 
+  // So is the height of a strip, which is what limits the memory.
+  claim before develop(frames, _, strip_size, _, _, _) {
+    strip_size == strip_pixels(frames.format, frames.count, options.strip_rows)
+  }
+
   refuse_overwriting(options)
   frames = Frames.open(options.frames.map(file => file.path()), room_for_open_files())
   min_agreeing = options.min_agreeing else majority(frames.count)

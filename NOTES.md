@@ -9,6 +9,10 @@
   median, the samples within 1 level in 255 of its brightness (0 if the tolerance is 0) count as
   tied with it. The middle one of those, by red, green and then blue, stands in if more frames agree
   with it and a channel differs by more than that level. Gray frames always give their exact median.
+- **Should the color that most frames agree on win, even if it isn't of middle brightness?** It
+  doesn't now. Given grays of 100 and 104 and a red coat as bright as 102, both modes show the coat,
+  and flag it, though two frames of three agree with each other. The alternative is a cleaner picture
+  from few or noisy frames, whose pixels aren't all of middle brightness.
 - **When does a sample agree, and how few are too few?** A sample agrees if its red, green and blue
   are each near the chosen sample's. Unless the user says otherwise, "near" is 16 levels out of 255,
   and a pixel is flagged if no more than half of the frames agree.
@@ -16,6 +20,12 @@
   together" when they share words: each word has one bit of its samples in 32 frames, and the words
   of 16 pixels alternate. "Branch-free" is taken to mean that no sample is compared by a branch. The
   selections that break a tie or find a stand-in are skipped when none of those 16 pixels needs them.
+- **Is it enough that each output is whole?** Two files can't be replaced in one step, so a crash can
+  leave an old picture beside a map that doesn't flag its pixels (see below). The alternative is to
+  remove the old picture first, so that a crash leaves none.
+- **Should any change to a frame's metadata fail the run?** A frame that's rewritten in place with its
+  size kept and its time put back isn't noticed. Its status-change time would show that, but a chmod,
+  a tag or a backup's hard link would then fail a good run.
 
 ## Rules that must always hold
 1. In median mode, each pixel of my picture is a color that some frame really had there, and is of
@@ -39,6 +49,10 @@
 - A frame that changes during the run fails it, though that may not be noticed until the end.
 - An output that's also a frame or the other output is refused, as is a `--min-agreeing` above the
   number of frames. Any other file with an output's name is replaced. One output may be /dev/null.
+- Two new names that turn out to be one file, through a dangling link or on a disk that ignores case,
+  are only refused at the end. That file is left, and holds the picture.
+- The line about flags is printed after the outputs are saved. If it can't be, they stay, and the exit
+  code is 101, or 141 for a closed pipe.
 - Both outputs are written in full before either is replaced, so a disk without room for them leaves
   both old ones. The map is replaced just before the picture, so a crash or a disk error between the
   two leaves the new map beside the old picture. Two runs at once that name the same outputs may

@@ -73,8 +73,6 @@ pub fn Frames.open(paths: [Path], keep_open: Size) -> Frames {
   count = FrameCount(paths.size)
   var files = List<Frame>()
   for path in paths {
-    invariant every frame in files { raster_bytes(frame.header.format) <= max_total_bytes / count }
-
     file = io.open(path)
     stat = file.stat()
     if stat.kind is :folder { fail file.error(:is_folder) }

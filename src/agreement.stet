@@ -8,31 +8,32 @@ import ./rules { agreeing_with, agrees, average, rounded }
 import ./tile { Colors, Samples, color_in, is_color }
 import ./tile { among_filters, among_has_size, among_sums, samples_fit }
 
-// Makes `agreeing` the set of the samples that agree, and returns their number for each pixel.
+// Makes `agreeing` the set of the voters that agree, and returns their number for each pixel.
 pub simd fn poll<bits>(
   samples: Samples<bits>,
+  voters: [Plane],
   chosen: Colors,
-  tolerance: u16,
+  tolerance: u32,
   edit agreeing: [Plane],
 ) -> Row {
-  proved require agreeing.size == samples.everyone.size
+  proved require voters.size == samples.everyone.size, agreeing.size == voters.size
   claim never panics
   claim every k in 0..lanes {
     color = color_in(chosen, k)
     if is_color(chosen, k, color) and samples.of(k).has(color) {
-      samples.among(agreeing, k) == agreeing_with(samples.of(k), color, tolerance)
-        and result[k] == agreeing_with(samples.of(k), color, tolerance).size
+      samples.among(agreeing, k) == agreeing_with(samples.among(voters, k), color, tolerance)
+        and result[k] == agreeing_with(samples.among(voters, k), color, tolerance).size
     }
   }
 
-  agreeing.copy_from(samples.everyone)
+  agreeing.copy_from(voters)
   for channel in 0..3 {
     invariant every k in 0..lanes {
       every frame in 0..group_frames * agreeing.size {
         (color, sample) = (color_in(chosen, k), samples.color(k, frame))
         if chosen[0][k] < 1 << bits and chosen[1][k] < 1 << bits and chosen[2][k] < 1 << bits {
           has_frame(agreeing, k, frame)
-            == (has_frame(samples.everyone, k, frame)
+            == (has_frame(voters, k, frame)
               and (channel < 1 or is_near(sample.red, color.red, tolerance))
               and (channel < 2 or is_near(sample.green, color.green, tolerance))
               and (channel < 3 or is_near(sample.blue, color.blue, tolerance)))
@@ -46,20 +47,14 @@ pub simd fn poll<bits>(
   prove every k in 0..lanes {
     color = color_in(chosen, k)
     if is_color(chosen, k, color) and samples.of(k).has(color) {
-      samples.among(agreeing, k) == agreeing_with(samples.of(k), color, tolerance)
+      samples.among(agreeing, k) == agreeing_with(samples.among(voters, k), color, tolerance)
         and size_of(agreeing, k) == samples.among(agreeing, k).size
     }
   } by {
     color = color_in(chosen, k)
     if is_color(chosen, k, color) and samples.of(k).has(color) {
       samples_fit(samples, samples.everyone, k)
-      among_filters(
-        samples,
-        samples.everyone,
-        agreeing,
-        k,
-        sample => agrees(sample, color, tolerance),
-      )
+      among_filters(samples, voters, agreeing, k, sample => agrees(sample, color, tolerance))
       among_has_size(samples, agreeing, k)
     }
   }

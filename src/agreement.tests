@@ -18,7 +18,7 @@ fn survey_at<bits>(scene: Scene, tolerance: u16) -> (Int, Color) {
   median = plain_median(scene.samples(0))
   chosen = [[u32(median.red); lanes], [u32(median.green); lanes], [u32(median.blue); lanes]]
   var agreeing = copy samples.everyone
-  counts = poll(samples, chosen, tolerance, edit agreeing)
+  counts = poll(samples, samples.everyone, chosen, tolerance, edit agreeing)
 
   // The other lanes have other pixels, and each needs a sample to average.
   for k in 1..lanes { agreeing[0][k] = 1 }
@@ -47,6 +47,13 @@ test "a sample at the tolerance agrees, and one past it in any channel doesn't" 
 
 test "padding doesn't count as black samples" {
   expect survey(one_pixel([rgb(2, 2, 2)]), each(u16(5), 65_535)) == (1, rgb(2, 2, 2))
+}
+
+test "only the voters are polled" {
+  var tile = Tile.new<16>(3), agreeing = [zeros]
+  tile.load(one_pixel([rgb(5, 5, 5), rgb(6, 6, 6), rgb(4, 4, 4)]).strip(), 0)
+  expect poll(tile.samples(0), [[0b101; lanes]], [[5; lanes]; 3], 1, edit agreeing)[0] == 2
+  expect agreeing[0][0] == 0b101
 }
 
 test "a half is rounded up" {

@@ -108,7 +108,7 @@ pub simd fn Chooser.choose<bits>(edit self, samples: Samples<bits>) -> Choices {
 inline fn Chooser.poll<bits>(edit self, samples: Samples<bits>, colors: Colors) -> Choices {
   proved require @agreeing.size == samples.everyone.size
 
-  Choices { colors, agreeing: poll(samples, colors, @tolerance, edit @agreeing) }
+  Choices { colors, agreeing: poll(samples, samples.everyone, colors, @tolerance, edit @agreeing) }
 }
 
 // A color that's one of the samples agrees with itself, so its count is at least 1.

@@ -47,16 +47,37 @@ pub spec fn Selector.has_weighed<bits>(self, samples: Samples<bits>) -> Bool {
 }
 
 // Returns each pixel's median. Of the two middle samples of an even number, that's the darker.
-pub simd fn Selector.medians<bits>(edit self, samples: Samples<bits>) -> Colors {
+pub inline fn Selector.medians<bits>(edit self, samples: Samples<bits>) -> Colors {
   proved require @groups() == samples.everyone.size
   claim never panics
   claim @groups() == old @groups()
   claim every k in 0..lanes { is_color(result, k, median(samples.of(k))) }
   claim @has_weighed(samples)
 
+  prove every k in 0..lanes { samples.of(k).size == samples.frames } by {
+    everyone_is_each_frame(samples, k)
+  }
+
+  @medians_among(samples, samples.everyone, [u32(samples.frames); lanes])
+}
+
+// Returns the median of each pixel's samples that are in a set. `sizes` has how many those are.
+pub simd fn Selector.medians_among<bits>(
+  edit self,
+  samples: Samples<bits>,
+  set: [Plane],
+  sizes: Row,
+) -> Colors {
+  proved require @groups() == samples.everyone.size, set.size == @groups()
+  proved require every k in 0..lanes { sizes[k] == samples.among(set, k).size > 0 }
+  claim never panics
+  claim @groups() == old @groups()
+  claim every k in 0..lanes { is_color(result, k, median(samples.among(set, k))) }
+  claim if set == samples.everyone { @has_weighed(samples) }
+
   weigh(samples.channel(0), samples.channel(1), samples.channel(2), edit @brightness)
-  @candidates.copy_from(samples.everyone)
-  var ranks = [u32((samples.frames - 1) / 2); lanes]
+  @candidates.copy_from(set)
+  var ranks = row_of(k => (sizes[k] - 1) / 2)
   spec start = Search { candidates: @candidates, ranks }
   brightness = select(@brightness, edit @candidates, edit ranks)
   spec first = Search { candidates: @candidates, ranks }
@@ -65,11 +86,10 @@ pub simd fn Selector.medians<bits>(edit self, samples: Samples<bits>) -> Colors 
   blue = break_tie(samples.channel(2), edit @candidates, edit ranks)
   spec third = Search { candidates: @candidates, ranks }
   prove every k in 0..lanes {
-    color = median(samples.of(k))
+    color = median(samples.among(set, k))
     brightness[k] == luma(color) and red[k] == color.red and blue[k] == color.blue
   } by {
-    everyone_is_each_frame(samples, k)
-    among_has_size(samples, samples.everyone, k)
+    among_has_size(samples, set, k)
     narrows_colors(samples, @brightness, k, :brightness, start, brightness[k], first)
     narrows_colors(samples, samples.channel(0), k, :red, first, red[k], second)
     narrows_colors(samples, samples.channel(2), k, :blue, second, blue[k], third)

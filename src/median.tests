@@ -1,7 +1,9 @@
+import random
 import ./color { Color }
 import ./model { plain_median }
 import ./ppm { Format }
 import ./scenes { Scene, Shoot, rgb }
+import ./sliced { any_subset, members }
 import ./tile { Tile, batches, color_at }
 
 fn scene_medians(scene: Scene) -> List<Color> {
@@ -33,6 +35,23 @@ fn median_of(samples: [Color], max_value: u16) -> Color {
 test "selection finds what sorting does" (shoot: Shoot) {
   scene = shoot.scene()
   for pixel, median in scene_medians(scene) { expect median == plain_median(scene.samples(pixel)) }
+}
+
+fn expect_median_of_some<bits>(scene: Scene, seed: u32) {
+  var tile = Tile.new<bits>(scene.frames.size), selector = Selector.new<bits>(scene.frames.size)
+  var rng = random.new(seed)
+  tile.load(scene.strip(), 0)
+  set = any_subset(edit rng, tile.samples(0).everyone)
+  expect color_at(selector.medians_among(tile.samples(0), set, count(set)), 0)
+    == plain_median(members(set, 0).map(frame => scene.frames[frame][0]))
+}
+
+test "the median of a set leaves the other samples out" (shoot: Shoot) {
+  scene = shoot.scene()
+  match scene.format.depth() {
+    :one_byte => expect_median_of_some<8>(scene, shoot.seed)
+    :two_bytes => expect_median_of_some<16>(scene, shoot.seed)
+  }
 }
 
 test "the median is a whole sample, and not each channel's own" {

@@ -35,6 +35,12 @@ pub fn members(set: [Plane], lane: Size) -> List<Int> {
     .filter(frame => (set[frame / 32][lane] >> (frame % 32)) & 1 == 1)
 }
 
+// A set of some of the frames, which has each pixel's first and none of the padding.
+pub fn any_subset(edit rng: random.Rng, everyone: [Plane]) -> List<Plane> {
+  set = any_set(edit rng, everyone.size)
+  List.filled_by(set.size, group => row_of(k => set[group][k] & everyone[group][k]))
+}
+
 // Half of the values are at or next to the ends of their range, and so tie.
 pub fn any_rows(edit rng: random.Rng, groups: Size, bits: Size) -> List<Row> {
   top = (1 << bits) - 1

@@ -6,7 +6,7 @@
 import ./agreement { poll }
 import ./color { Color }
 import ./median { Selector }
-import ./planes { Lane, Plane, Row, group_frames, lanes, zeros }
+import ./planes { Lane, Plane, Row, group_frames, lanes, pick, zeros }
 import ./policy { majority }
 import ./rules { agreeing_with, agrees, choice, choice_is_a_peer }
 import ./rules
@@ -46,6 +46,18 @@ pub fn Chooser.new<bits>(frames: FrameCount, tolerance: u16, one_level: u16) -> 
 pub spec fn Choices.has(self, lane: Lane, color: Color, samples: [Color], tolerance: Int) -> Bool {
   is_color(@colors, lane, color)
     and @agreeing[lane] == agreeing_with(samples, color, tolerance).size
+}
+
+// Takes the other's color and count in each lane where `wins` isn't 0.
+pub inline fn Choices.replaced_by(self, other: Choices, wins: Row) -> Choices {
+  Choices {
+    colors: [
+      pick(wins, other.colors[0], @colors[0]),
+      pick(wins, other.colors[1], @colors[1]),
+      pick(wins, other.colors[2], @colors[2]),
+    ],
+    agreeing: pick(wins, other.agreeing, @agreeing),
+  }
 }
 
 pub simd fn Chooser.choose<bits>(edit self, samples: Samples<bits>) -> Choices {

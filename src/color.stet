@@ -17,6 +17,14 @@ pub inline fn Color.brightness(self) -> u32 {
   red_weight * u32(@red) + green_weight * u32(@green) + blue_weight * u32(@blue)
 }
 
+// Compares by brightness, then red, then blue, with no branch.
+pub inline fn Color.is_darker_than(self, other: Color) -> Bool {
+  claim result == ((@brightness(), @red, @blue) < (other.brightness(), other.red, other.blue))
+
+  breaks_tie = (@red < other.red) | ((@red == other.red) & (@blue < other.blue))
+  (@brightness() < other.brightness()) | ((@brightness() == other.brightness()) & breaks_tie)
+}
+
 // Returns the green of the one color that has this brightness, red and blue. There has to be one.
 pub inline fn green_for(brightness: u32, red: u32, blue: u32) -> u32 {
   (brightness - red_weight * red - blue_weight * blue) / green_weight

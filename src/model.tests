@@ -30,9 +30,17 @@ pub fn plain_stack(scene: Scene, policy: Policy) -> Expected {
   expected
 }
 
-pub fn plain_median(samples: [Color]) -> Color {
-  in_order = samples.sorted_by(sample => (luma(sample), sample.red, sample.blue, sample.green))
-  in_order[(samples.size - 1) / 2]
+pub fn plain_median(samples: [Color]) -> Color { darkest_first(samples)[(samples.size - 1) / 2] }
+
+fn darkest_first(samples: [Color]) -> List<Color> {
+  samples.sorted_by(sample => (luma(sample), sample.red, sample.blue, sample.green))
+}
+
+// The sort is stable, so of those that most samples agree with, the darkest stays first.
+pub fn plain_leader(samples: [Color], tolerance: Int) -> Color {
+  darkest_first(samples)
+    .map(sample => (sample, plain_agreeing(samples, sample, tolerance).size))
+    .sorted_by(((_, support)) => -support)[0].0
 }
 
 // Brightness, in 256ths of a channel's unit.

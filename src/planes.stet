@@ -72,6 +72,30 @@ pub inline fn all_or_none(is_set: Bool) -> u32 {
   if is_set { 0xffff_ffff } else { 0 }
 }
 
+// Returns the first row's number where `wanted` isn't 0, and the second's where it is.
+pub inline fn pick(wanted: Row, first: Row, second: Row) -> Row {
+  claim every k in 0..lanes {
+    result[k] == if wanted[k] != 0 { first[k] } else { second[k] }
+  }
+
+  row_of(k => if wanted[k] != 0 { first[k] } else { second[k] })
+}
+
+// Returns the value that each pixel has in one frame.
+pub inline fn values_in<bits>(values: [Values<bits>], frame: Size) -> Row {
+  require frame < group_frames * values.size
+  claim every k in 0..lanes { result[k] == value_of(values, k, frame) }
+
+  (group, slot) = (frame / group_frames, u32(1) << (frame % group_frames))
+  var found = zeros
+  for bit in 0..bits {
+    plane = values[group][bit]
+    found = row_of(k => if plane[k] & slot != 0 { found[k] | (u32(1) << bit) } else { found[k] })
+  }
+
+  found
+}
+
 // Returns the bits that are set in at least two of the words.
 pub inline fn most_of(a: u32, b: u32, c: u32) -> u32 { (a & b) | (c & (a | b)) }
 

@@ -76,6 +76,30 @@ pub spec fn choice(samples: [Color], tolerance: Int, window: Int) -> Color {
   if is_replaced { second } else { first }
 }
 
+// How many of the samples agree with a color.
+pub spec fn support(samples: [Color], color: Color, tolerance: Int) -> Int {
+  agreeing_with(samples, color, tolerance).size
+}
+
+// More samples agree with this color than with the other, or as many and it's no brighter.
+pub spec fn leads(samples: [Color], color: Color, other: Color, tolerance: Int) -> Bool {
+  (own, others) = (support(samples, color, tolerance), support(samples, other, tolerance))
+  own > others or (own == others and place(color, :by_brightness) <= place(other, :by_brightness))
+}
+
+pub spec fn is_leader(samples: [Color], color: Color, tolerance: Int) -> Bool {
+  samples.has(color) and every other in samples { leads(samples, color, other, tolerance) }
+}
+
+// The sample that most samples agree with, and the darkest of several. Unless there are no samples,
+// just one color is.
+pub spec fn leader(samples: [Color], tolerance: Int) -> Color {
+  opaque
+
+  samples.first_where(color => is_leader(samples, color, tolerance))
+    else Color { red: 0, green: 0, blue: 0 }
+}
+
 // The mean, to the nearest whole number, with a half rounded up.
 pub spec fn rounded(sum: Int, count: Int) -> u16 {
   if count <= 0 { 0 } else { u16(((2 * sum + count) / (2 * count)).clamp(0, 65_535)) }

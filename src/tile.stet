@@ -7,7 +7,7 @@
 part proofs/samples, proofs/tile
 
 import ./color { Color }
-import ./planes { Lane, Plane, Row, Values, group_frames, lanes, row_of, zeros }
+import ./planes { Lane, Plane, Row, Values, group_frames, lanes, row_of, values_in, zeros }
 import ./planes { frames_of, has_frame, number_in, same_bits, size_of, sum_of, value_of }
 import ./ppm { byte_at }
 import ./strip { FrameCount, Strip, block_frames, tile_bytes }
@@ -94,6 +94,14 @@ pub inline fn color_at(colors: Colors, lane: Size) -> Color {
 
 pub inline fn Samples.channel<bits>(self, channel: Size) -> [Values<bits>] {
   @values[channel * @everyone.size..][..@everyone.size]
+}
+
+// Returns the color that each pixel has in one frame.
+pub inline fn Samples.colors<bits>(self, frame: Size) -> Colors {
+  require frame < @frames
+  claim every k in 0..lanes { is_color(result, k, @color(k, frame)) }
+
+  [values_in(@channel(0), frame), values_in(@channel(1), frame), values_in(@channel(2), frame)]
 }
 
 // The pixel in lane k of batch b is the tile's pixel `k * batches(bits) + b`.

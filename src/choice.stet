@@ -3,15 +3,18 @@
 // That's the median, with one exception. At about one busy pixel in a hundred, the brightness of
 // somebody's coat falls in the very middle of the pavement's noise, and would leave a colored
 // speck. So if most frames disagree with the median, a sample that's just as bright may stand in.
+//
+// With `--choose commonest`, that choice may then give way to a color that more frames agree with.
 import ./agreement { poll }
 import ./color { Color }
+import ./commonest { leaders }
 import ./median { Selector }
-import ./planes { Lane, Plane, Row, group_frames, lanes, pick, zeros }
+import ./planes { Lane, Plane, Row, all_or_none, group_frames, lanes, pick, row_of, zeros }
 import ./policy { majority }
 import ./rules { agreeing_with, agrees, choice, choice_is_a_peer }
 import ./rules
 import ./strip { FrameCount }
-import ./tile { Colors, Samples, color_at, everyone_is_each_frame, is_color }
+import ./tile { Colors, Samples, color_at, color_in, everyone_is_each_frame, is_color }
 
 // A sample, and the number of frames that agree with it.
 data Choice { color: Color, agreeing: FrameCount }
@@ -46,6 +49,22 @@ pub fn Chooser.new<bits>(frames: FrameCount, tolerance: u16, one_level: u16) -> 
 pub spec fn Choices.has(self, lane: Lane, color: Color, samples: [Color], tolerance: Int) -> Bool {
   is_color(@colors, lane, color)
     and @agreeing[lane] == agreeing_with(samples, color, tolerance).size
+}
+
+// Whether more than half of the frames agree with every pixel's color.
+inline fn Choices.have_majorities(self, frames: FrameCount) -> Bool {
+  claim if result {
+    every k in 0..lanes { 2 * @agreeing[k] > frames }
+  }
+
+  var fewest = @agreeing[0]
+  for k in 0..lanes {
+    invariant every done in 0..k { fewest <= @agreeing[done] }
+
+    fewest = min(fewest, @agreeing[k])
+  }
+
+  fewest >= majority(frames)
 }
 
 // Takes the other's color and count in each lane where `wins` isn't 0.
@@ -89,14 +108,7 @@ pub simd fn Chooser.choose<bits>(edit self, samples: Samples<bits>) -> Choices {
     medians.has(k, rules.median(samples.of(k)), samples.of(k), @tolerance)
   }
 
-  var fewest = medians.agreeing[0]
-  for k in 0..lanes {
-    invariant every done in 0..k { fewest <= medians.agreeing[done] }
-
-    fewest = min(fewest, medians.agreeing[k])
-  }
-
-  if fewest >= majority(samples.frames) { return medians }
+  if medians.have_majorities(samples.frames) { return medians }
 
   stand_ins = @poll(samples, @selector.stand_ins(samples, @window))
   prove every k in 0..lanes {
@@ -115,6 +127,52 @@ pub simd fn Chooser.choose<bits>(edit self, samples: Samples<bits>) -> Choices {
   }
 
   @poll(samples, colors)
+}
+
+// Where no majority agrees with a pixel's choice, replaces it with the median of the samples that
+// agree with their leader, if more agree with that. Call it after `choose`, with what that
+// returned.
+pub simd fn Chooser.prefer_commonest<bits>(
+  edit self,
+  samples: Samples<bits>,
+  middles: Choices,
+) -> Choices {
+  proved require @agreeing.size == samples.everyone.size
+  proved require every k in 0..lanes {
+    @has_chosen(samples, middles, k, color_in(middles.colors, k))
+  }
+
+  claim never panics
+  claim @tolerance == old @tolerance and @window == old @window
+  claim @agreeing.size == old @agreeing.size
+  claim every k in 0..lanes {
+    color = rules.commonest(samples.of(k), color_in(middles.colors, k), @tolerance)
+    @has_chosen(samples, result, k, color)
+  }
+
+  if middles.have_majorities(samples.frames) { return middles }
+
+  led = @poll(samples, leaders(samples, samples.everyone, @tolerance, edit @agreeing).colors)
+  candidates = @poll(samples, @selector.medians_among(samples, @agreeing, led.agreeing))
+  enough = u32(majority(samples.frames))
+  wins = row_of(k => {
+    all_or_none((middles.agreeing[k] < enough) & (candidates.agreeing[k] > middles.agreeing[k]))
+  })
+
+  @poll(samples, middles.replaced_by(candidates, wins).colors)
+}
+
+// A lane has this color, which is one of its samples, and the chooser has those that agree with it.
+pub spec fn Chooser.has_chosen<bits>(
+  self,
+  samples: Samples<bits>,
+  choices: Choices,
+  lane: Lane,
+  color: Color,
+) -> Bool {
+  samples.of(lane).has(color)
+    and choices.has(lane, color, samples.of(lane), @tolerance)
+    and samples.among(@agreeing, lane) == agreeing_with(samples.of(lane), color, @tolerance)
 }
 
 inline fn Chooser.poll<bits>(edit self, samples: Samples<bits>, colors: Colors) -> Choices {

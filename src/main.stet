@@ -7,24 +7,30 @@ import io
 import system
 import ./develop { StripRows, develop, strip_pixels }
 import ./frames { BadFrame, Frames, room_for_open_files }
-import ./policy { Mode, Policy, majority }
+import ./policy { ChoiceRule, Mode, Policy }
 import ./strip { FrameCount }
 
 // Removes passers-by from aligned photographs. All files are binary PPM, of 8 or 16 bits.
 data Options {
   frames: FrameFiles,
-  out: cli.File,              // where to save the clean picture
-  map: cli.File,              // where to save the map of disagreement, with flagged pixels in red
-  mode: Mode = :median,       // keep the median sample, or average the samples that agree with it
-  tolerance: u8 = 16,         // how far a channel may be from the median's and agree, out of 255
-  min_agreeing: FrameCount?,  // flag a pixel if fewer frames agree (default: more than half)
-  strip_rows: StripRows?,     // how many rows of each frame a core reads at a time (default: 48 KB)
+  out: cli.File,  // where to save the clean picture
+  map: cli.File,  // where to save the map of disagreement, with flagged pixels in red
+  mode: Mode = :median,  // keep the chosen sample, or average those that agree with it
+  choose: ChoiceRule = :middle,  // commonest sees through a denser crowd, but is slower
+  tolerance: u8 = 16,  // how far a channel may differ and still agree, out of 255
+  // flag a pixel if fewer frames agree (default: more than half, or than a fifth with commonest)
+  min_agreeing: FrameCount?,
+  strip_rows: StripRows?,  // rows of each frame that a core reads at a time (default: 48 KB)
 } where (min_agreeing else 1) <= frames.size, "--min-agreeing is more than the number of frames"
 
 type FrameFiles = List<cli.File> where 1 <= it.size <= 65_535, "give from 1 to 65,535 frames"
 
 Options is cli.Cli {
-  frames as "FRAME", out as "-o --out PICTURE", map as "-m --map MAP", mode as "--mode"
+  frames as "FRAME",
+  out as "-o --out PICTURE",
+  map as "-m --map MAP",
+  mode as "--mode",
+  choose as "--choose"
 }
 
 // The system has said that neither output is any of the frames, or the other output.
@@ -70,7 +76,10 @@ fn run(options: Options) {
       and map == options.map.path()
       and policy.mode == options.mode
       and policy.tolerance == options.tolerance
-      and policy.min_agreeing == (options.min_agreeing else frames.count / 2 + 1)
+      and policy.choose == options.choose
+      and policy.min_agreeing
+        == (options.min_agreeing
+          else frames.count / (if options.choose is :middle { 2 } else { 5 }) + 1)
   }
 
   // So is the height of a strip, which is what limits the memory.
@@ -80,8 +89,14 @@ fn run(options: Options) {
 
   refuse_overwriting(options)
   frames = Frames.open(options.frames.map(file => file.path()), room_for_open_files())
-  min_agreeing = options.min_agreeing else majority(frames.count)
-  policy = Policy { mode: options.mode, tolerance: options.tolerance, min_agreeing }
+  min_agreeing = options.min_agreeing else options.choose.usual_min_agreeing(frames.count)
+  policy = Policy {
+    mode: options.mode,
+    tolerance: options.tolerance,
+    min_agreeing,
+    choose: options.choose,
+  }
+
   strip_size = strip_pixels(frames.format, frames.count, options.strip_rows)
   flagged = develop(frames, policy, strip_size, options.out.path(), options.map.path())
 

@@ -50,6 +50,16 @@ test "the tolerance and the number that must agree can be chosen" with scenarios
   })
 }
 
+test "the commonest color shows through a crowd, if more than a fifth agree" with scenarios {
+  with_square(() => {
+    write_file("d", "P6 2 1 255\n!!!ZZZ")
+    write_file("e", "P6 2 1 255\n!!!!!!")
+    expect run_command("a b c d e -o out -m map --choose commonest --tolerance 0").exit_code == 0
+    expect read_file_bytes("out") == two_pixels("!!!PPP")
+    expect read_file_bytes("map") == two_pixels([153, 153, 153, 255, 0, 0])
+  })
+}
+
 test "any strip height and frame order gives the model's files" (
   shoot: Shoot,
   mode: Mode,
@@ -103,6 +113,7 @@ test "a mistake in the command line exits with 2" with scenarios {
       "a -o out -m map --strip-rows 0",
       "a -o out -m map --tolerance 256",
       "a -o out -m map --min-agreeing 0",
+      "a -o out -m map --choose darkest",
       "a b -o out -m map --min-agreeing 3",
     )
 

@@ -11,7 +11,12 @@ pub fn plain_stack(scene: Scene, policy: Policy) -> Expected {
   for pixel in 0..scene.format.width * scene.format.height {
     samples = scene.samples(pixel)
     tolerance = Int(policy.tolerance) * scene.format.max_value / 255
-    chosen = plain_choice(samples, tolerance, scene.format.max_value / 255)
+    first = plain_choice(samples, tolerance, scene.format.max_value / 255)
+    chosen = match policy.choose {
+      :middle => first
+      :commonest => plain_replacement(samples, first, tolerance) else first
+    }
+
     agreeing = plain_agreeing(samples, chosen, tolerance)
     expected.picture.push(match policy.mode {
       :median => chosen
@@ -60,6 +65,14 @@ fn plain_choice(samples: [Color], tolerance: Int, one_level: Int) -> Color {
   with_stand_in = plain_agreeing(samples, stand_in, tolerance)
   is_another_color = plain_agreeing([stand_in], median, window).is_empty()
   if is_another_color and with_stand_in.size > with_median.size { stand_in } else { median }
+}
+
+fn plain_replacement(samples: [Color], first: Color, tolerance: Int) -> Color? {
+  support = plain_agreeing(samples, first, tolerance).size
+  if 2 * support > samples.size { return none }
+
+  candidate = plain_median(plain_agreeing(samples, plain_leader(samples, tolerance), tolerance))
+  if plain_agreeing(samples, candidate, tolerance).size > support { candidate } else { none }
 }
 
 pub fn plain_agreeing(samples: [Color], chosen: Color, tolerance: Int) -> List<Color> {

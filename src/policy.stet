@@ -5,11 +5,20 @@ import ./rules { mark_for }
 import ./strip { FrameCount }
 
 pub type Mode =
-  | median  // the sample of middle brightness
+  | median  // the chosen sample
   | mean    // the average of the samples that agree with it
 
+pub type ChoiceRule =
+  | middle     // the sample of middle brightness
+  | commonest  // the commonest color, where no majority agrees with that sample
+
 // `tolerance` is in levels out of 255, whatever the frames' depth.
-pub data Policy { mode: Mode, tolerance: u8, min_agreeing: FrameCount }
+pub data Policy {
+  mode: Mode,
+  tolerance: u8,
+  min_agreeing: FrameCount,
+  choose: ChoiceRule = :middle,
+}
 
 // The map is an 8-bit picture.
 pub const map_max_value = 255
@@ -20,6 +29,14 @@ pub fn majority(frames: FrameCount) -> FrameCount {
   claim 2 * result > frames and 2 * (result - 1) <= frames
 
   frames / 2 + 1
+}
+
+// How many frames have to agree, unless the user says otherwise.
+pub fn ChoiceRule.usual_min_agreeing(self, frames: FrameCount) -> FrameCount {
+  match self {
+    :middle => majority(frames)
+    :commonest => frames / 5 + 1
+  }
 }
 
 // The tolerance in the frames' own units.

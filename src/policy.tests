@@ -5,6 +5,11 @@ test majority {
   300 => 151
 }
 
+test "the commonest color usually needs more than a fifth of the frames" {
+  expect [1, 4, 5, 199, 200].map(frames => ChoiceRule.commonest.usual_min_agreeing(frames))
+    == [1, 1, 2, 40, 41]
+}
+
 test "the tolerance scales with the frames' depth" {
   policy = Policy { mode: :median, tolerance: 16, min_agreeing: 1 }
   expect [policy.tolerance_for(255), policy.tolerance_for(4095), policy.tolerance_for(65_535)]

@@ -100,6 +100,20 @@ pub spec fn leader(samples: [Color], tolerance: Int) -> Color {
     else Color { red: 0, green: 0, blue: 0 }
 }
 
+pub spec fn candidate(samples: [Color], tolerance: Int) -> Color {
+  median(agreeing_with(samples, leader(samples, tolerance), tolerance))
+}
+
+// What `--choose commonest` makes of the choice of `--choose middle`.
+pub spec fn commonest(samples: [Color], first: Color, tolerance: Int) -> Color {
+  opaque
+
+  second = candidate(samples, tolerance)
+  is_replaced = 2 * support(samples, first, tolerance) <= samples.size
+    and support(samples, second, tolerance) > support(samples, first, tolerance)
+  if is_replaced { second } else { first }
+}
+
 // The mean, to the nearest whole number, with a half rounded up.
 pub spec fn rounded(sum: Int, count: Int) -> u16 {
   if count <= 0 { 0 } else { u16(((2 * sum + count) / (2 * count)).clamp(0, 65_535)) }
@@ -116,9 +130,17 @@ pub spec fn average(samples: [Color]) -> Color {
 // The tolerance, in the units of frames whose full brightness is `top`.
 pub spec fn tolerance_of(policy: Policy, top: u16) -> Int { Int(policy.tolerance) * top / 255 }
 
-pub spec fn chosen(samples: [Color], policy: Policy, top: u16) -> Color {
+pub spec fn middle_choice(samples: [Color], policy: Policy, top: u16) -> Color {
   tolerance = tolerance_of(policy, top)
   choice(samples, tolerance, min(Int(top) / 255, tolerance))
+}
+
+pub spec fn chosen(samples: [Color], policy: Policy, top: u16) -> Color {
+  first = middle_choice(samples, policy, top)
+  match policy.choose {
+    :middle => first
+    :commonest => commonest(samples, first, tolerance_of(policy, top))
+  }
 }
 
 pub spec fn inliers(samples: [Color], policy: Policy, top: u16) -> [Color] {
@@ -145,20 +167,26 @@ pub spec fn map_pixel(samples: [Color], policy: Policy, top: u16) -> Color {
   mark_for(inliers(samples, policy, top).size, samples.size, policy)
 }
 
-// In median mode, a pixel is a color that some frame had there. No more than half of the samples
-// are darker than it by over a level in 255, and no more than half are brighter by that much.
+// In median mode, a pixel is a color that some frame had there. With `--choose middle`, no more
+// than half of the samples are darker than it by over a level in 255, and no more than half are
+// brighter by that much.
 pub proof fn median_mode_gives_a_middling_sample(samples: [Color], policy: Policy, top: u16) {
   require samples.size > 0, policy.mode is :median
 
   spec pixel = picture_pixel(samples, policy, top)
   spec level = 256 * (Int(top) / 255)
   claim samples.has(pixel)
-  claim 2 * samples.count(sample => luma(sample) < luma(pixel) - level) < samples.size
-  claim 2 * samples.count(sample => luma(sample) > luma(pixel) + level) <= samples.size
+  claim if policy.choose is :middle {
+    2 * samples.count(sample => luma(sample) < luma(pixel) - level) < samples.size
+      and 2 * samples.count(sample => luma(sample) > luma(pixel) + level) <= samples.size
+  }
 
+  some_sample_agrees(samples, policy, top)
   tolerance = tolerance_of(policy, top)
   choice_is_a_peer(samples, tolerance, min(Int(top) / 255, tolerance))
-  median_splits(samples, luma(pixel) - level, luma(pixel) + level)
+  if policy.choose is :middle {
+    median_splits(samples, luma(pixel) - level, luma(pixel) + level)
+  }
 }
 
 pub proof fn frame_order_changes_nothing(a: [Color], b: [Color], policy: Policy, top: u16) {

@@ -13,6 +13,7 @@ pub type Palette =
   | extremes  // channels at or next to black and full brightness
   | ties      // a few different colors that are equally bright, or nearly so
   | street    // a noisy background, which passers-by hide some of the time
+  | crowd     // a few noisy colors, which are about as common as each other
 
 pub table Camera | max_value: u16 {
   eight_bits     | 255
@@ -50,6 +51,12 @@ fn any_color(edit rng: random.Rng, palette: Palette, top: Int, pixel: Size) -> C
   if palette is :ties {
     (tied, near) = (rng.below(2), rng.below(2))
     return rgb(top / 2 + 19 * tied - near, top / 2 + 3 * near, top - 54 * tied - 26 * near)
+  }
+
+  // Neighboring colors overlap at the usual tolerance, and those further apart are rivals.
+  if palette is :crowd {
+    (shade, noise) = (top / 10 * rng.below(2 + pixel % 7), top / 14)
+    return rgb(shade + rng.below(noise), shade + rng.below(noise), top - shade - rng.below(noise))
   }
 
   is_background = palette is :street and rng.below(8) >= pixel % 8

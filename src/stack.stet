@@ -81,6 +81,10 @@ fn stack_tiles<bits>(strip: Strip, max_value: MaxValue, policy: Policy) -> Stack
 
       samples = tile.samples(batch)
       finished[batch] = chooser.choose(samples)
+      if policy.choose is :commonest {
+        finished[batch] = chooser.prefer_commonest(samples, finished[batch])
+      }
+
       prove every k in 0..lanes {
         1 <= samples.among(chooser.agreeing, k).size <= strip.frames
       } by {

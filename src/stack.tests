@@ -1,7 +1,7 @@
 import random
 import ./model { plain_median, plain_stack }
 import ./ppm { Format }
-import ./policy { Mode }
+import ./policy { ChoiceRule, Mode }
 import ./scenes { Few, Palette, Scene, Shoot, make_scene, raster, rgb }
 
 fn stack_scene(scene: Scene, policy: Policy) -> Stacked {
@@ -23,6 +23,27 @@ test "it matches the model" (shoot: Shoot, mode: Mode, tolerance: u8, min_agreei
   expect stack_scene(scene, policy) == expected_for(scene, policy)
 }
 
+// A tolerance of many levels would give nearly every pixel a majority.
+type Narrow = u8 where it <= 40
+
+test "the commonest colors match the model" (
+  shoot: Shoot,
+  mode: Mode,
+  tolerance: Narrow,
+  min_agreeing: Few,
+) {
+  scene = shoot.scene()
+  policy = Policy { mode, tolerance, min_agreeing, choose: :commonest }
+  expect stack_scene(scene, policy) == expected_for(scene, policy)
+}
+
+test "the commonest colors match the model on hundreds of frames" {
+  format = Format { width: 5, height: 1, max_value: each(u16(255), 65_535) }
+  scene = make_scene(format, 261, each(Palette.all), 1)
+  policy = Policy { mode: :mean, tolerance: 16, min_agreeing: 53, choose: :commonest }
+  expect stack_scene(scene, policy) == expected_for(scene, policy)
+}
+
 test "it matches the model on hundreds of frames" {
   format = Format { width: 17, height: 1, max_value: each(u16(255), 65_535) }
   scene = make_scene(format, 523, each(Palette.all), 1)
@@ -30,8 +51,13 @@ test "it matches the model on hundreds of frames" {
   expect stack_scene(scene, policy) == expected_for(scene, policy)
 }
 
-test "the frames' order changes nothing" (shoot: Shoot, mode: Mode, tolerance: u8) {
-  policy = Policy { mode, tolerance, min_agreeing: shoot.frames / 2 + 1 }
+test "the frames' order changes nothing" (
+  shoot: Shoot,
+  mode: Mode,
+  tolerance: u8,
+  choose: ChoiceRule,
+) {
+  policy = Policy { mode, tolerance, min_agreeing: choose.usual_min_agreeing(shoot.frames), choose }
   var scene = shoot.scene(), rng = random.new(shoot.seed)
   before = stack_scene(scene, policy)
   rng.shuffle(edit scene.frames)
@@ -75,9 +101,32 @@ test "gray frames give their exact median" (first: u16, others: [u16], tolerance
 test "a color that most frames have is kept" (shoot: Shoot, tolerance: u8, min_agreeing: Few) {
   others = shoot.scene().samples(0)
   samples = others + List.filled(others.size, others[0])
-  policy = Policy { mode: :median, tolerance, min_agreeing }
+  policy = Policy { mode: :median, tolerance, min_agreeing, choose: each(ChoiceRule.all) }
   expect stack_pixel(samples, shoot.camera.max_value, policy).picture
     == raster([others[0]], shoot.camera.max_value)
+}
+
+// Returns the gray that `--choose commonest` shows, at 8 bits.
+fn commonest_gray(grays: [Int], tolerance: u8) -> Int {
+  policy = Policy { mode: :median, tolerance, min_agreeing: 1, choose: :commonest }
+  stack_pixel(grays.map(gray => rgb(gray, gray, gray)), 255, policy).picture[0]
+}
+
+test "a choice that most frames agree with stays, though more agree with another" {
+  // Five of the nine agree with 20, and six with 10.
+  expect commonest_gray([0, 0, 10, 10, 20, 20, 25, 99, 99], 10) == 20
+
+  // Five of ten are no majority.
+  expect commonest_gray([0, 0, 10, 10, 20, 20, 25, 99, 99, 99], 10) == 10
+}
+
+test "the leader's place is taken by the middle of those that agree with it" {
+  expect commonest_gray([10, 11, 12, 20, 30, 80, 110, 140, 170, 200, 230], 10) == 12
+}
+
+test "a candidate that only as many agree with replaces nothing" {
+  // 20 leads with five, but its candidate, 12, has four, as the median does.
+  expect commonest_gray([10, 11, 12, 20, 30, 80, 81, 82, 83, 200, 230], 10) == 80
 }
 
 test "the most frames, all white, overflow no count or sum" {

@@ -1,12 +1,14 @@
-// Finds the commonest color among each pixel's samples, for `--choose commonest`.
+// Finds the commonest color among each pixel's samples, and its rivals, for `--choose commonest`.
 //
 // Every sample is put to a poll of all the others, so the time grows with the square of the number
 // of frames. The polls are on bit planes too, and take a step for 512 pairs of samples at once.
 import ./agreement { poll }
 import ./choice { Choices }
-import ./planes { Lane, Plane, all_or_none, group_frames, lanes, row_of, zeros }
-import ./rules { leader }
-import ./tile { Samples, color_at }
+import ./planes { Lane, Plane, Row, all_or_none, group_frames, lanes, row_of, without, zeros }
+import ./policy { majority }
+import ./rules { has_rival, leader }
+import ./strip { FrameCount }
+import ./tile { Samples, color_at, color_in }
 
 // Returns the voter that most voters agree with, and their number. Of several, it's the darkest. A
 // pixel that has no voters gets a count of 0. `agreeing` is scratch space.
@@ -33,6 +35,41 @@ pub simd fn leaders<bits>(
   }
 
   best
+}
+
+// Returns a row that isn't 0 for each pixel whose choice has enough frames agreeing, but no
+// majority, and a rival.
+pub simd fn close_calls<bits>(
+  samples: Samples<bits>,
+  choices: Choices,
+  tolerance: u16,
+  min_agreeing: FrameCount,
+) -> Row {
+  proved require every k in 0..lanes {
+    color = color_in(choices.colors, k)
+    samples.of(k).has(color) and choices.has(k, color, samples.of(k), tolerance)
+  }
+
+  claim never panics
+  claim every k in 0..lanes {
+    (result[k] != 0)
+      == (choices.agreeing[k] >= min_agreeing
+        and 2 * choices.agreeing[k] <= samples.frames
+        and has_rival(samples.of(k), color_in(choices.colors, k), tolerance))
+  }
+
+  (fewest, enough) = (u32(min_agreeing), u32(majority(samples.frames)))
+  is_open =
+    row_of(k => all_or_none((choices.agreeing[k] >= fewest) & (choices.agreeing[k] < enough)))
+  if is_open == zeros { return zeros }
+
+  var near = List.filled(samples.everyone.size, zeros)
+  _ = poll(samples, samples.everyone, choices.colors, 2 * u32(tolerance), edit near)
+  far = without(samples.everyone, near)
+
+  // If any of the far samples is a rival, their leader is.
+  rivals = leaders(samples, far, tolerance, edit near)
+  row_of(k => is_open[k] & all_or_none(2 * rivals.agreeing[k] >= choices.agreeing[k]))
 }
 
 // More samples agree with one color than with the other, or as many and it's darker.

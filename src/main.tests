@@ -56,7 +56,7 @@ test "the commonest color shows through a crowd, if more than a fifth agree" wit
     write_file("e", "P6 2 1 255\n!!!!!!")
     expect run_command("a b c d e -o out -m map --choose commonest --tolerance 0").exit_code == 0
     expect read_file_bytes("out") == two_pixels("!!!PPP")
-    expect read_file_bytes("map") == two_pixels([153, 153, 153, 255, 0, 0])
+    expect read_file_bytes("map") == two_pixels([255, 255, 0, 255, 0, 0])
   })
 }
 

@@ -26,6 +26,10 @@ pub fn plain_stack(scene: Scene, policy: Policy) -> Expected {
     if agreeing.size < policy.min_agreeing {
       expected.map.push(rgb(255, 0, 0))
       expected.flagged += 1
+    } else if policy.choose is :commonest
+        and 2 * agreeing.size <= samples.size
+        and has_plain_rival(samples, chosen, tolerance) {
+      expected.map.push(rgb(255, 255, 0))
     } else {
       gray = 255 - 255 * agreeing.size / samples.size
       expected.map.push(rgb(gray, gray, gray))
@@ -73,6 +77,12 @@ fn plain_replacement(samples: [Color], first: Color, tolerance: Int) -> Color? {
 
   candidate = plain_median(plain_agreeing(samples, plain_leader(samples, tolerance), tolerance))
   if plain_agreeing(samples, candidate, tolerance).size > support { candidate } else { none }
+}
+
+fn has_plain_rival(samples: [Color], chosen: Color, tolerance: Int) -> Bool {
+  support = plain_agreeing(samples, chosen, tolerance).size
+  far = samples.filter(sample => plain_agreeing([sample], chosen, 2 * tolerance).is_empty())
+  far.any(sample => 2 * plain_agreeing(far, sample, tolerance).size >= support)
 }
 
 pub fn plain_agreeing(samples: [Color], chosen: Color, tolerance: Int) -> List<Color> {

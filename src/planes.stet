@@ -126,6 +126,19 @@ pub inline fn count(set: [Plane]) -> Row {
   counts
 }
 
+// Returns the samples that are in the first set, and not in the second.
+pub inline fn without(set: [Plane], others: [Plane]) -> List<Plane> {
+  require others.size == set.size
+  claim result.size == set.size
+  claim every k in 0..lanes {
+    every frame in 0..group_frames * set.size {
+      has_frame(result, k, frame) == (has_frame(set, k, frame) and not has_frame(others, k, frame))
+    }
+  }
+
+  List.filled_by(set.size, group => row_of(k => set[group][k] & ~others[group][k]))
+}
+
 pub spec fn is_near(value: Int, center: Int, reach: Int) -> Bool {
   center - reach <= value <= center + reach
 }

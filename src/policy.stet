@@ -23,6 +23,7 @@ pub data Policy {
 // The map is an 8-bit picture.
 pub const map_max_value = 255
 pub const flag = Color { red: 255, green: 0, blue: 0 }
+pub const close_call = Color { red: 255, green: 255, blue: 0 }
 
 // The fewest frames that are more than half of them.
 pub fn majority(frames: FrameCount) -> FrameCount {
@@ -48,7 +49,8 @@ pub fn Policy.tolerance_for(self, max_value: MaxValue) -> u16 {
   u16(Int(@tolerance) * max_value / 255)
 }
 
-// A pixel is red if too few frames agree. Otherwise it's gray: the more disagree, the lighter.
+// A pixel is red if too few frames agree. Otherwise, unless it's a close call, it's gray: the more
+// disagree, the lighter.
 pub fn Policy.map_color(self, agreeing: FrameCount, frames: FrameCount) -> Color {
   require agreeing <= frames
   claim result == mark_for(agreeing, frames, self)

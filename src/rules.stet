@@ -114,6 +114,21 @@ pub spec fn commonest(samples: [Color], first: Color, tolerance: Int) -> Color {
   if is_replaced { second } else { first }
 }
 
+// The samples that are more than twice the tolerance from a color, in some channel.
+pub spec fn far_from(samples: [Color], color: Color, tolerance: Int) -> [Color] {
+  samples.filter(sample => not agrees(sample, color, 2 * tolerance))
+}
+
+// Among those, one has at least half of the support that the color has among all the samples.
+pub spec fn has_rival(samples: [Color], color: Color, tolerance: Int) -> Bool {
+  opaque
+
+  far = far_from(samples, color, tolerance)
+  any rival in far {
+    2 * support(far, rival, tolerance) >= support(samples, color, tolerance)
+  }
+}
+
 // The mean, to the nearest whole number, with a half rounded up.
 pub spec fn rounded(sum: Int, count: Int) -> u16 {
   if count <= 0 { 0 } else { u16(((2 * sum + count) / (2 * count)).clamp(0, 65_535)) }
@@ -163,7 +178,16 @@ pub spec fn mark_for(agreeing: Int, frames: Int, policy: Policy) -> Color {
   Color { red: gray, green: gray, blue: gray }
 }
 
+pub spec fn is_close_call(samples: [Color], policy: Policy, top: u16) -> Bool {
+  agreeing = inliers(samples, policy, top).size
+  policy.choose is :commonest
+    and agreeing >= policy.min_agreeing
+    and 2 * agreeing <= samples.size
+    and has_rival(samples, chosen(samples, policy, top), tolerance_of(policy, top))
+}
+
 pub spec fn map_pixel(samples: [Color], policy: Policy, top: u16) -> Color {
+  if is_close_call(samples, policy, top) { return Color { red: 255, green: 255, blue: 0 } }
   mark_for(inliers(samples, policy, top).size, samples.size, policy)
 }
 

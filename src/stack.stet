@@ -2,18 +2,23 @@
 part proofs/stack
 
 import ./agreement
-import ./choice { Choices, Chooser }
+import ./choice { Chooser }
 import ./color { Color }
-import ./planes { Lane, lanes, zeros }
-import ./policy { Policy, flag }
+import ./commonest { close_calls }
+import ./planes { Lane, Row, lanes, zeros }
+import ./policy { Policy, close_call, flag }
 import ./ppm { Depth, MaxValue, color_from }
 import ./rules
 import ./rules { inliers, map_pixel, mark_for, picture_pixel, picture_stays_in_range }
 import ./strip { Strip, tile_bytes }
-import ./tile { Tile, batches, color_at, color_in, is_color }
+import ./tile { Colors, Samples, Tile, batches, color_at, color_in, is_color }
 
 // The picture's and the map's pixels, as their files store them, and how many are flagged.
 pub data Stacked { picture: List<u8>, map: List<u8>, flagged: Size }
+
+// A batch's pixels of the picture, and what the map needs: how many frames agree with each, and a
+// number that isn't 0 if it's a close call.
+data Finished { colors: Colors, agreeing: Row, close_calls: Row = zeros }
 
 // Each pixel's bytes are what src/rules.stet makes of that pixel's samples, and there are no
 // others.
@@ -65,7 +70,7 @@ fn stack_tiles<bits>(strip: Strip, max_value: MaxValue, policy: Policy) -> Stack
     flagged: 0,
   }
 
-  var finished = [Choices { colors: [zeros; 3], agreeing: zeros }; 32 / bits]
+  var finished = [Finished { colors: [zeros; 3], agreeing: zeros }; 32 / bits]
   for index in 0..padded_pixels / tile_pixels {
     // The earlier tiles' pixels are right, and no later store reaches back to them.
     invariant has_pixels<bits>(stacked, job, index * tile_pixels)
@@ -80,22 +85,7 @@ fn stack_tiles<bits>(strip: Strip, max_value: MaxValue, policy: Policy) -> Stack
       }
 
       samples = tile.samples(batch)
-      finished[batch] = chooser.choose(samples)
-      if policy.choose is :commonest {
-        finished[batch] = chooser.prefer_commonest(samples, finished[batch])
-      }
-
-      prove every k in 0..lanes {
-        1 <= samples.among(chooser.agreeing, k).size <= strip.frames
-      } by {
-        prove samples.of(k) == strip.samples(first_pixel + k * batches(bits) + batch)
-        rules.some_sample_agrees(samples.of(k), policy, max_value)
-      }
-
-      if policy.mode is :mean {
-        finished[batch].colors = agreement.mean(samples, chooser.agreeing)
-      }
-
+      finished[batch] = finish(samples, max_value, policy, edit chooser)
       prove every k in 0..lanes {
         is_finished(finished[batch], k, job, first_pixel + k * batches(bits) + batch)
       } by {
@@ -126,13 +116,42 @@ fn stack_tiles<bits>(strip: Strip, max_value: MaxValue, policy: Policy) -> Stack
   stacked
 }
 
+inline fn finish<bits>(
+  samples: Samples<bits>,
+  max_value: MaxValue,
+  policy: Policy,
+  edit chooser: Chooser<bits>,
+) -> Finished {
+  middles = chooser.choose(samples)
+  var finished = match policy.choose {
+    :middle => Finished { colors: middles.colors, agreeing: middles.agreeing }
+    :commonest => {
+      choices = chooser.prefer_commonest(samples, middles)
+      Finished {
+        colors: choices.colors,
+        agreeing: choices.agreeing,
+        close_calls: close_calls(samples, choices, chooser.tolerance, policy.min_agreeing),
+      }
+    }
+  }
+
+  prove every k in 0..lanes {
+    1 <= samples.among(chooser.agreeing, k).size <= samples.frames
+  } by {
+    rules.some_sample_agrees(samples.of(k), policy, max_value)
+  }
+
+  if policy.mode is :mean { finished.colors = agreement.mean(samples, chooser.agreeing) }
+  finished
+}
+
 // `marks` has the map's pixel for each number of frames that could agree, from 1 up. Pixels from
 // `pixels_left` on are padding, so their flags aren't counted.
 simd fn Stacked.put_tile<bits>(
   edit self,
   first_pixel: Size,
   pixels_left: Size,
-  finished: [Choices; 32 / bits],
+  finished: [Finished; 32 / bits],
   marks: [u32],
 ) {
   proved require first_pixel * (3 * bits / 8) + tile_bytes + spare_bytes <= @picture.size
@@ -161,7 +180,8 @@ simd fn Stacked.put_tile<bits>(
       spec (old_picture, old_map) = (picture, map)
       pixel = k * batches(bits) + batch
       put_pixel<bits>(edit picture, pixel, color_at(finished[batch].colors, k))
-      mark = marks[Int(finished[batch].agreeing[k]) - 1]
+      usual_mark = marks[Int(finished[batch].agreeing[k]) - 1]
+      mark = if finished[batch].close_calls[k] != 0 { word_of(close_call) } else { usual_mark }
       put_word(edit map, pixel, mark)
       proof stores_pixel<bits>(old_picture, old_map, picture, map, finished, marks, pixel)
       flagged += Int((mark == word_of(flag)) & (pixel < pixels_left))

@@ -129,6 +129,34 @@ test "a candidate that only as many agree with replaces nothing" {
   expect commonest_gray([10, 11, 12, 20, 30, 80, 81, 82, 83, 200, 230], 10) == 80
 }
 
+fn is_yellow(grays: [Int], max_value: u16, tolerance: u8) -> Bool {
+  policy = Policy { mode: :median, tolerance, min_agreeing: 1, choose: :commonest }
+  stack_pixel(grays.map(gray => rgb(gray, gray, gray)), max_value, policy).map == [255, 255, 0]
+}
+
+test "a rival needs half of the choice's support, and the choice no majority" {
+  expect is_yellow([40, 40, 40, 40, 100, 100, 160, 220], 255, 16)
+  expect not is_yellow([40, 40, 40, 100, 160, 220], 255, 16)
+  expect not is_yellow([40, 40, 40, 100, 100], 255, 16)
+}
+
+test "samples within twice the tolerance of the choice lend a rival no support" {
+  expect not is_yellow([40, 40, 40, 72, 73, 160, 220], 255, 16)
+  expect is_yellow([40, 40, 40, 73, 73, 160, 220], 255, 16)
+}
+
+test "the tolerance is rounded down before it's doubled" {
+  // At 12 bits, 16 levels are 256.9 units.
+  expect not is_yellow([0, 512], 4095, 16)
+  expect is_yellow([0, 513], 4095, 16)
+}
+
+test "twice the tolerance may be more than full brightness" {
+  top = each(u16(255), 65_535)
+  expect is_yellow([0, top], top, 127)
+  expect not is_yellow([0, top], top, each(u8(128), 254))
+}
+
 test "the most frames, all white, overflow no count or sum" {
   set_time_limit(120s)
   format = Format { width: 1, height: 1, max_value: 65_535 }

@@ -25,22 +25,23 @@ spec fn is_added(before: [u8], after: [u8], at: Int, depth: Depth, color: Color)
 }
 
 // The color and the mark that a tile's batches have for one of its pixels.
-spec fn color_for(finished: [Choices], pixel: Int) -> Color {
+spec fn color_for(finished: [Finished], pixel: Int) -> Color {
   opaque
 
   if finished.size == 0 or pixel < 0 or pixel / finished.size >= lanes { return flag }
   color_in(finished[pixel % finished.size].colors, pixel / finished.size)
 }
 
-spec fn word_for(finished: [Choices], marks: [u32], pixel: Int) -> u32 {
+spec fn word_for(finished: [Finished], marks: [u32], pixel: Int) -> u32 {
   opaque
 
   if finished.size == 0 or pixel < 0 or pixel / finished.size >= lanes { return 0 }
+  if finished[pixel % finished.size].close_calls[pixel / finished.size] != 0 { return 0xffff }
   agreeing = finished[pixel % finished.size].agreeing[pixel / finished.size]
   if 1 <= agreeing <= marks.size { marks[Int(agreeing) - 1] } else { 0 }
 }
 
-spec fn flags_among(finished: [Choices], marks: [u32], pixels: Int) -> Int {
+spec fn flags_among(finished: [Finished], marks: [u32], pixels: Int) -> Int {
   claim 0 <= result <= max(pixels, 0)
 
   if pixels <= 0 { return 0 }
@@ -51,7 +52,7 @@ spec fn flags_among(finished: [Choices], marks: [u32], pixels: Int) -> Int {
 spec fn are_stored<bits>(
   picture: [u8],
   map: [u8],
-  finished: [Choices],
+  finished: [Finished],
   marks: [u32],
   pixels: Int,
 ) -> Bool {
@@ -70,7 +71,7 @@ proof fn stores_pixel<bits>(
   old_map: [u8],
   picture: [u8],
   map: [u8],
-  finished: [Choices],
+  finished: [Finished],
   marks: [u32],
   pixel: Size,
 ) {
@@ -89,7 +90,7 @@ spec fn is_put<bits>(
   after: Stacked,
   first_pixel: Size,
   pixels_left: Size,
-  finished: [Choices],
+  finished: [Finished],
   marks: [u32],
 ) -> Bool {
   (start, map_start, pixels) = (first_pixel * (3 * bits / 8), first_pixel * 3, 512 / bits)
@@ -116,10 +117,11 @@ spec fn are_marks(marks: [u32], job: Job) -> Bool {
 }
 
 // A lane has the answer for one of the strip's pixels.
-spec fn is_finished(choices: Choices, lane: Lane, job: Job, pixel: Int) -> Bool {
+spec fn is_finished(choices: Finished, lane: Lane, job: Job, pixel: Int) -> Bool {
   samples = job.strip.samples(pixel)
   is_color(choices.colors, lane, picture_pixel(samples, job.policy, job.top))
     and choices.agreeing[lane] == inliers(samples, job.policy, job.top).size
+    and (choices.close_calls[lane] != 0) == rules.is_close_call(samples, job.policy, job.top)
 }
 
 spec fn has_pixel<bits>(stacked: Stacked, job: Job, pixel: Int) -> Bool {
@@ -140,7 +142,7 @@ spec fn has_pixels<bits>(stacked: Stacked, job: Job, pixels: Int) -> Bool {
 proof fn finished_pixel<bits>(
   job: Job,
   first_pixel: Size,
-  finished: [Choices],
+  finished: [Finished],
   marks: [u32],
   pixel: Int,
 ) {
@@ -165,7 +167,7 @@ proof fn adds_tile<bits>(
   after: Stacked,
   job: Job,
   first_pixel: Size,
-  finished: [Choices],
+  finished: [Finished],
   marks: [u32],
 ) {
   spec (batches, pixels, size, depth) = (32 / bits, 512 / bits, 3 * bits / 8, depth_of(bits))
@@ -201,7 +203,7 @@ proof fn adds_tile<bits>(
 proof fn counts_flags<bits>(
   job: Job,
   first_pixel: Size,
-  finished: [Choices],
+  finished: [Finished],
   marks: [u32],
   pixels: Int,
 ) {

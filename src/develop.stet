@@ -8,7 +8,7 @@ import ./output { Output, SyncBytes, usual_sync_bytes }
 import ./policy { Policy, map_max_value }
 import ./ppm { Format, color_from }
 import ./rules { map_pixel, picture_pixel }
-import ./stack { Stacked, stack }
+import ./stack { Counts, Stacked, stack }
 import ./strip { FrameCount, Strip }
 
 pub type StripRows = Int where it >= 1
@@ -68,22 +68,22 @@ type Progress {
   map: Output,
   sync_bytes: SyncBytes,
   pixels: Size = 0,
-  flagged: Size = 0,
+  counts: Counts = Counts {},
 }
 
 fn Progress.add(edit self, take part: Part) {
   // A proof can't follow the strips from core to core, so their order is checked as they arrive.
   require part.first_pixel == @pixels
   claim if succeeds { @pixels == old @pixels + part.pixels }
-  claim if succeeds { @flagged == old @flagged + part.stacked.flagged }
+  claim if succeeds { @counts == (old @counts).plus(part.stacked.counts) }
 
   @picture.add(part.stacked.picture, @sync_bytes)
   @map.add(part.stacked.map, @sync_bytes)
   @pixels += part.pixels
-  @flagged += part.stacked.flagged
+  @counts = @counts.plus(part.stacked.counts)
 }
 
-// Returns the number of flagged pixels. Each file is replaced whole or not at all, and the map goes
+// Returns the counts for the report. Each file is replaced whole or not at all, and the map goes
 // first, so a new picture never appears beside an old picture's map.
 pub fn develop(
   frames: Frames,
@@ -92,7 +92,7 @@ pub fn develop(
   picture_path: Path,
   map_path: Path,
   sync_bytes: SyncBytes = usual_sync_bytes,
-) -> Size {
+) -> Counts {
   claim if succeeds { Frames.refuse_changes returned _ }
 
   // An output is only replaced once every strip has been read and added, and no frame has changed.
@@ -119,21 +119,21 @@ pub fn develop(
   claim before Output.save(path, _) { path == picture_path or path == map_path }
   claim never uses files except [files.read, Output.save, Output.add, Writer.sync]
 
-  var flagged: Size = 0
+  var counts = Counts {}
   Output.save(picture_path, (edit picture) => Output.save(map_path, (edit map) => {
     picture.add(frames.format.header_text())
     map.add(Format { ..frames.format, max_value: map_max_value }.header_text())
     start = Progress { picture: picture.take(), map: map.take(), sync_bytes }
     var done = stack_strips(frames, policy, strip_pixels, start)
     frames.refuse_changes()
-    (picture, map, flagged) = (done.picture.take(), done.map.take(), done.flagged)
+    (picture, map, counts) = (done.picture.take(), done.map.take(), done.counts)
 
     // Each save would sync its own file, but the picture's only does so after the map is in place.
     picture.sync()
     map.sync()
   }))
 
-  flagged
+  counts
 }
 
 // Each core takes the next strip as it finishes one, and the results are added in order.

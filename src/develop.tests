@@ -1,7 +1,7 @@
 import io
 import system { FakeDisk }
 import ./model { plain_stack }
-import ./policy { Mode }
+import ./policy { ChoiceRule, Mode }
 import ./scenes { Few, Shoot, ppm_file }
 
 with Fs, Disk, FileInfo, FileControl = FakeDisk.new()
@@ -27,13 +27,24 @@ test "thousands of frames get what fits in 32 MB, or a row" {
 }
 
 // By default a strip isn't whole rows, but the other tests' frames are too small to show that.
-test "strips that end inside a row give the model's files" (shoot: Shoot, mode: Mode, pixels: Few) {
+test "strips that end inside a row give the model's files" (
+  shoot: Shoot,
+  mode: Mode,
+  choose: ChoiceRule,
+  pixels: Few,
+) {
   scene = shoot.scene()
   for index, frame in scene.frames { Fs.files["f{index}"] = ppm_file(scene.format, frame) }
   frames = Frames.open(List.filled_by<Path>(shoot.frames, index => "./f{index}"), keep_open: 3)
-  policy = Policy { mode, tolerance: 16, min_agreeing: shoot.frames / 2 + 1 }
+  policy = Policy {
+    mode,
+    tolerance: 16,
+    min_agreeing: choose.usual_min_agreeing(shoot.frames),
+    choose,
+  }
+
   expected = plain_stack(scene, policy)
-  expect develop(frames, policy, pixels, "out", "map") == expected.flagged
+  expect develop(frames, policy, pixels, "out", "map") == expected.counts
   expect io.read("out") == ppm_file(scene.format, expected.picture)
   expect io.read("map") == ppm_file(Format { ..scene.format, max_value: 255 }, expected.map)
 }

@@ -98,16 +98,22 @@ fn run(options: Options) {
   }
 
   strip_size = strip_pixels(frames.format, frames.count, options.strip_rows)
-  flagged = develop(frames, policy, strip_size, options.out.path(), options.map.path())
+  counts = develop(frames, policy, strip_size, options.out.path(), options.map.path())
 
   // Two new names may turn out to be one file, through a link or on a disk that ignores case.
   refuse_one_output(options.out.path(), options.map.path())
 
   pixels = frames.format.width * frames.format.height
   Console.print(
-    "flagged {flagged.with_commas()} of {pixels.with_commas()} pixels, "
+    "flagged {counts.flagged.with_commas()} of {pixels.with_commas()} pixels, "
       + "where fewer than {min_agreeing} of {frames.count} frames agree"
   )
+
+  if policy.choose is :commonest {
+    Console.print(
+      "replaced: {counts.replaced.with_commas()}; close calls: {counts.close_calls.with_commas()}"
+    )
+  }
 }
 
 fn main() -> u8 {

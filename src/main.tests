@@ -3,9 +3,10 @@ import random
 import server/scenarios {
   CommandResult, check_all_or_nothing, check_concurrent, read_file_bytes, run_command, write_file,
 }
+import ./color { Color }
 import ./model { plain_stack }
 import ./ppm { Format }
-import ./scenes { Low, Scene, Shoot, ppm_file }
+import ./scenes { Low, Scene, Shoot, ppm_file, rgb }
 
 // Three frames of two pixels. Someone passes the first pixel once, and the second is never still.
 fn with_square(scene: fn()) {
@@ -60,19 +61,132 @@ test "the commonest color shows through a crowd, if more than a fifth agree" wit
   })
 }
 
+// Stacks frames of one row, each given as its bytes, and expects this report, picture and map.
+fn expect_stacked(rows: [Str], options: Str, report: Str, picture: [Color], map: [Color]) {
+  format = Format { width: picture.size, height: 1, max_value: 255 }
+  scenarios.run(main, autostart: false, () => {
+    for index, row in rows { write_file("f{index}", "P6\n{format.width} 1\n255\n{row}") }
+    names = List.filled_by(rows.size, index => "f{index}")
+    expect run_command("{names.join(" ")} -o out -m map {options}")
+      == CommandResult { stdout: report }
+    expect read_file_bytes("out") == ppm_file(format, picture)
+    expect read_file_bytes("map") == ppm_file(format, map)
+  })
+}
+
+fn gray(level: Int) -> Color { rgb(level, level, level) }
+
+const red = Color { red: 255, green: 0, blue: 0 }
+const yellow = Color { red: 255, green: 255, blue: 0 }
+
+test "pavement that three frames of seven show is only found by commonest" with scenarios {
+  rows = ["zzz", "!!!", "ZZZ", "xxx", "444", "yyy", "GGG"]
+  (choose, report, pixel, mark) = each(
+    (
+      "commonest",
+      "flagged 0 of 1 pixels, where fewer than 2 of 7 frames agree\nreplaced: 1; close calls: 0\n",
+      gray(121),
+      gray(146),
+    ),
+    ("middle", "flagged 1 of 1 pixels, where fewer than 4 of 7 frames agree\n", gray(90), red),
+  )
+
+  expect_stacked(rows, "--choose {choose}", report, [pixel], [mark])
+}
+
+test "of two colors that are as common, the darker wins a close call" with scenarios {
+  report = "flagged 0 of 1 pixels, where fewer than 2 of 5 frames agree\n"
+    + "replaced: 1; close calls: 1\n"
+  expect_stacked(
+    ["xxx", "(((", "PPP", "xxx", "((("],
+    "--choose commonest",
+    report,
+    [gray(40)],
+    [yellow],
+  )
+}
+
+test "a red pixel is no close call, but counts as replaced" with scenarios {
+  report = "flagged 1 of 1 pixels, where fewer than 3 of 5 frames agree\n"
+    + "replaced: 1; close calls: 0\n"
+  expect_stacked(
+    ["xxx", "(((", "PPP", "xxx", "((("],
+    "--choose commonest --min-agreeing 3",
+    report,
+    [gray(40)],
+    [red],
+  )
+}
+
+test "a coat of middle brightness gives way to the mean of two grays" with scenarios {
+  report = "flagged 0 of 1 pixels, where fewer than 1 of 3 frames agree\n"
+    + "replaced: 1; close calls: 0\n"
+  expect_stacked(
+    ["hhh", "~_e", "ddd"],
+    "--choose commonest --mode mean",
+    report,
+    [gray(102)],
+    [gray(85)],
+  )
+}
+
+test "neither a majority nor a pixel where nothing agrees is replaced" with scenarios {
+  rows = ["xxxyyy", "(((!!!", "(((ccc", "xxxMMM", "(((777"]
+  report = "flagged 1 of 2 pixels, where fewer than 2 of 5 frames agree\n"
+    + "replaced: 0; close calls: 0\n"
+  expect_stacked(rows, "--choose commonest", report, [gray(40), gray(77)], [gray(102), red])
+}
+
+test "a rival is more than twice the tolerance away" with scenarios {
+  rows = ["HHH(((", "(((III", "HHH(((", "(((III", "HHH(((", "(((III"]
+  report = "flagged 0 of 2 pixels, where fewer than 2 of 6 frames agree\n"
+    + "replaced: 0; close calls: 1\n"
+  expect_stacked(rows, "--choose commonest", report, [gray(40), gray(40)], [gray(128), yellow])
+}
+
+test "both lines of the report have commas" with scenarios {
+  rows = ["x", "(", "P", "x", "("].map(byte => byte.repeat(3 * 1204))
+  report = "flagged 0 of 1,204 pixels, where fewer than 2 of 5 frames agree\n"
+    + "replaced: 1,204; close calls: 1,204\n"
+  expect_stacked(
+    rows.map(row => row[..]),
+    "--choose commonest",
+    report,
+    List.filled(1204, gray(40)),
+    List.filled(1204, yellow),
+  )
+}
+
+test "any other choice is a mistake in the command line" with scenarios {
+  with_square(() => {
+    result = run_command("a -o out -m map --choose darkest")
+    expect result.exit_code == 2 and result.stdout == "" and result.stderr.contains("--choose")
+    expect read_file_bytes("out") is none and read_file_bytes("map") is none
+  })
+}
+
 test "any strip height and frame order gives the model's files" (
   shoot: Shoot,
   mode: Mode,
+  choose: ChoiceRule,
   strip_rows: Low?,
 ) with scenarios {
   scene = shoot.scene()
-  expected = plain_stack(scene, Policy { mode, tolerance: 16, min_agreeing: shoot.frames / 2 + 1 })
+  min_agreeing = shoot.frames / (if choose is :middle { 2 } else { 5 }) + 1
+  expected = plain_stack(scene, Policy { mode, tolerance: 16, min_agreeing, choose })
+  counts = expected.counts
   height = if strip_rows is some(rows) { "--strip-rows {rows}" } else { "" }
   scenarios.run(main, autostart: false, () => {
     var names = write_frames(scene), rng = random.new(shoot.seed)
     rng.shuffle(edit names)
-    result = run_command("{names.join(" ")} -o out -m map --mode {mode.name} {height}")
-    expect result.stdout.starts_with("flagged {expected.flagged} of ")
+    options = "--mode {mode.name} --choose {choose.name} {height}"
+    result = run_command("{names.join(" ")} -o out -m map {options}")
+    expect result.stdout.starts_with("flagged {counts.flagged} of ")
+    expect result.stdout.ends_with(match choose {
+      :middle => "frames agree\n"
+      :commonest => "frames agree\nreplaced: {counts.replaced}; close calls: {counts.close_calls}\n"
+    })
+
     expect read_file_bytes("out") == ppm_file(scene.format, expected.picture)
     expect read_file_bytes("map")
       == ppm_file(Format { ..scene.format, max_value: 255 }, expected.map)
@@ -113,7 +227,6 @@ test "a mistake in the command line exits with 2" with scenarios {
       "a -o out -m map --strip-rows 0",
       "a -o out -m map --tolerance 256",
       "a -o out -m map --min-agreeing 0",
-      "a -o out -m map --choose darkest",
       "a b -o out -m map --min-agreeing 3",
     )
 

@@ -3,20 +3,23 @@
 import ./color { Color }
 import ./policy { Policy }
 import ./scenes { Scene, rgb }
+import ./stack { Counts }
 
-pub data Expected { picture: List<Color>, map: List<Color>, flagged: Size }
+pub data Expected { picture: List<Color>, map: List<Color>, counts: Counts }
 
 pub fn plain_stack(scene: Scene, policy: Policy) -> Expected {
-  var expected = Expected { picture: [], map: [], flagged: 0 }
+  var expected = Expected { picture: [], map: [], counts: Counts {} }
   for pixel in 0..scene.format.width * scene.format.height {
     samples = scene.samples(pixel)
     tolerance = Int(policy.tolerance) * scene.format.max_value / 255
     first = plain_choice(samples, tolerance, scene.format.max_value / 255)
-    chosen = match policy.choose {
-      :middle => first
-      :commonest => plain_replacement(samples, first, tolerance) else first
+    replacement = match policy.choose {
+      :middle => none
+      :commonest => plain_replacement(samples, first, tolerance)
     }
 
+    if replacement is not none { expected.counts.replaced += 1 }
+    chosen = replacement else first
     agreeing = plain_agreeing(samples, chosen, tolerance)
     expected.picture.push(match policy.mode {
       :median => chosen
@@ -25,11 +28,12 @@ pub fn plain_stack(scene: Scene, policy: Policy) -> Expected {
 
     if agreeing.size < policy.min_agreeing {
       expected.map.push(rgb(255, 0, 0))
-      expected.flagged += 1
+      expected.counts.flagged += 1
     } else if policy.choose is :commonest
         and 2 * agreeing.size <= samples.size
         and has_plain_rival(samples, chosen, tolerance) {
       expected.map.push(rgb(255, 255, 0))
+      expected.counts.close_calls += 1
     } else {
       gray = 255 - 255 * agreeing.size / samples.size
       expected.map.push(rgb(gray, gray, gray))

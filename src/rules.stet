@@ -109,9 +109,9 @@ pub spec fn commonest(samples: [Color], first: Color, tolerance: Int) -> Color {
   opaque
 
   second = candidate(samples, tolerance)
-  is_replaced = 2 * support(samples, first, tolerance) <= samples.size
+  is_better = 2 * support(samples, first, tolerance) <= samples.size
     and support(samples, second, tolerance) > support(samples, first, tolerance)
-  if is_replaced { second } else { first }
+  if is_better { second } else { first }
 }
 
 // The samples that are more than twice the tolerance from a color, in some channel.
@@ -156,6 +156,10 @@ pub spec fn chosen(samples: [Color], policy: Policy, top: u16) -> Color {
     :middle => first
     :commonest => commonest(samples, first, tolerance_of(policy, top))
   }
+}
+
+pub spec fn is_replaced(samples: [Color], policy: Policy, top: u16) -> Bool {
+  chosen(samples, policy, top) != middle_choice(samples, policy, top)
 }
 
 pub spec fn inliers(samples: [Color], policy: Policy, top: u16) -> [Color] {

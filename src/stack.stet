@@ -5,27 +5,42 @@ import ./agreement
 import ./choice { Chooser }
 import ./color { Color }
 import ./commonest { close_calls }
-import ./planes { Lane, Row, lanes, zeros }
+import ./planes { Lane, Row, lanes, row_of, zeros }
 import ./policy { Policy, close_call, flag }
 import ./ppm { Depth, MaxValue, color_from }
 import ./rules
-import ./rules { inliers, map_pixel, mark_for, picture_pixel, picture_stays_in_range }
+import ./rules { inliers, is_replaced, map_pixel, mark_for, picture_pixel, picture_stays_in_range }
 import ./strip { Strip, tile_bytes }
 import ./tile { Colors, Samples, Tile, batches, color_at, color_in, is_color }
 
-// The picture's and the map's pixels, as their files store them, and how many are flagged.
-pub data Stacked { picture: List<u8>, map: List<u8>, flagged: Size }
+// The picture's and the map's pixels, as their files store them, and what the report says of them.
+pub data Stacked { picture: List<u8>, map: List<u8>, counts: Counts }
 
-// A batch's pixels of the picture, and what the map needs: how many frames agree with each, and a
-// number that isn't 0 if it's a close call.
-data Finished { colors: Colors, agreeing: Row, close_calls: Row = zeros }
+// How many pixels are red, had their choice replaced by a commoner color, and are yellow.
+pub data Counts { flagged: Size = 0, replaced: Size = 0, close_calls: Size = 0 }
+
+pub inline fn Counts.plus(self, other: Counts) -> Counts {
+  claim result.flagged == @flagged + other.flagged
+  claim result.replaced == @replaced + other.replaced
+  claim result.close_calls == @close_calls + other.close_calls
+
+  Counts {
+    flagged: @flagged + other.flagged,
+    replaced: @replaced + other.replaced,
+    close_calls: @close_calls + other.close_calls,
+  }
+}
+
+// A batch's pixels of the picture, and how many frames agree with each. The last two rows say yes
+// with any number but 0.
+data Finished { colors: Colors, agreeing: Row, replaced: Row = zeros, close_calls: Row = zeros }
 
 // Each pixel's bytes are what src/rules.stet makes of that pixel's samples, and there are no
 // others.
 pub spec fn Stacked.is_made_of(self, strip: Strip, top: u16, policy: Policy) -> Bool {
   @picture.size == strip.pixels * strip.depth.pixel_bytes
     and @map.size == strip.pixels * 3
-    and @flagged == flags_in(strip, top, policy, strip.pixels)
+    and @counts.are_of(strip, top, policy, strip.pixels)
     and every pixel in 0..strip.pixels {
       color_from(@picture, pixel * strip.depth.pixel_bytes, strip.depth)
           == picture_pixel(strip.samples(pixel), policy, top)
@@ -33,9 +48,13 @@ pub spec fn Stacked.is_made_of(self, strip: Strip, top: u16, policy: Policy) -> 
     }
 }
 
-// How many of a strip's first few pixels should be flagged.
-pub spec fn flags_in(strip: Strip, top: u16, policy: Policy, pixels: Int) -> Int {
-  range_list(0, pixels).count(pixel => map_pixel(strip.samples(pixel), policy, top) == flag)
+// Whether these are the counts of a strip's first few pixels.
+pub spec fn Counts.are_of(self, strip: Strip, top: u16, policy: Policy, pixels: Int) -> Bool {
+  all = range_list(0, pixels)
+  @flagged == all.count(pixel => map_pixel(strip.samples(pixel), policy, top) == flag)
+    and @replaced == all.count(pixel => is_replaced(strip.samples(pixel), policy, top))
+    and @close_calls
+      == all.count(pixel => map_pixel(strip.samples(pixel), policy, top) == close_call)
 }
 
 pub fn stack(strip: Strip, max_value: MaxValue, policy: Policy) -> Stacked {
@@ -67,7 +86,7 @@ fn stack_tiles<bits>(strip: Strip, max_value: MaxValue, policy: Policy) -> Stack
   var stacked = Stacked {
     picture: List.filled(padded_pixels * strip.depth.pixel_bytes + spare_bytes, 0),
     map: List.filled(padded_pixels * 3 + spare_bytes, 0),
-    flagged: 0,
+    counts: Counts {},
   }
 
   var finished = [Finished { colors: [zeros; 3], agreeing: zeros }; 32 / bits]
@@ -130,6 +149,8 @@ inline fn finish<bits>(
       Finished {
         colors: choices.colors,
         agreeing: choices.agreeing,
+        // A choice is only replaced by one that more frames agree with.
+        replaced: row_of(k => choices.agreeing[k] - middles.agreeing[k]),
         close_calls: close_calls(samples, choices, chooser.tolerance, policy.min_agreeing),
       }
     }
@@ -146,7 +167,7 @@ inline fn finish<bits>(
 }
 
 // `marks` has the map's pixel for each number of frames that could agree, from 1 up. Pixels from
-// `pixels_left` on are padding, so their flags aren't counted.
+// `pixels_left` on are padding, so they aren't counted.
 simd fn Stacked.put_tile<bits>(
   edit self,
   first_pixel: Size,
@@ -156,7 +177,7 @@ simd fn Stacked.put_tile<bits>(
 ) {
   proved require first_pixel * (3 * bits / 8) + tile_bytes + spare_bytes <= @picture.size
   proved require (first_pixel + 512 / bits) * 3 + spare_bytes <= @map.size
-  proved require @flagged <= first_pixel
+  proved require max(@counts.flagged, max(@counts.replaced, @counts.close_calls)) <= first_pixel
   proved require every batch in 0..32 / bits {
     every k in 0..lanes {
       is_color(finished[batch].colors, k, color_in(finished[batch].colors, k))
@@ -169,13 +190,13 @@ simd fn Stacked.put_tile<bits>(
 
   edit picture = @picture[first_pixel * 3 * bits / 8..][..tile_bytes + spare_bytes]
   edit map = @map[first_pixel * 3..][..3 * lanes * batches(bits) + spare_bytes]
-  var flagged = 0
+  var counts = Counts {}
   for k in 0..lanes {
     for batch in 0..batches(bits) {
       spec done = k * batches(bits) + batch
 
       invariant are_stored<bits>(picture, map, finished, marks, done)
-      invariant flagged == flags_among(finished, marks, min(done, pixels_left))
+      invariant adds_counts(Counts {}, counts, finished, marks, min(done, pixels_left))
 
       spec (old_picture, old_map) = (picture, map)
       pixel = k * batches(bits) + batch
@@ -184,11 +205,14 @@ simd fn Stacked.put_tile<bits>(
       mark = if finished[batch].close_calls[k] != 0 { word_of(close_call) } else { usual_mark }
       put_word(edit map, pixel, mark)
       proof stores_pixel<bits>(old_picture, old_map, picture, map, finished, marks, pixel)
-      flagged += Int((mark == word_of(flag)) & (pixel < pixels_left))
+      is_counted = pixel < pixels_left
+      counts.flagged += Int((mark == word_of(flag)) & is_counted)
+      counts.replaced += Int((finished[batch].replaced[k] != 0) & is_counted)
+      counts.close_calls += Int((mark == word_of(close_call)) & is_counted)
     }
   }
 
-  @flagged += flagged
+  @counts = @counts.plus(counts)
 }
 
 inline fn put_pixel<bits>(edit raster: [u8], pixel: Size, color: Color) {

@@ -13,7 +13,7 @@ fn expected_for(scene: Scene, policy: Policy) -> Stacked {
   Stacked {
     picture: raster(expected.picture, scene.format.max_value),
     map: raster(expected.map, 255),
-    flagged: expected.flagged,
+    counts: expected.counts,
   }
 }
 
@@ -79,7 +79,7 @@ test "a coat whose brightness falls within the pavement's noise leaves no speck"
   stacked =
     stack_pixel(samples, max_value, Policy { mode: :median, tolerance: 16, min_agreeing: 3 })
   expect stacked
-    == Stacked { picture: raster([samples[3]], max_value), map: [51, 51, 51], flagged: 0 }
+    == Stacked { picture: raster([samples[3]], max_value), map: [51, 51, 51], counts: Counts {} }
 }
 
 test "a coat that agrees with only a little of the pavement leaves no speck either" {
@@ -87,7 +87,7 @@ test "a coat that agrees with only a little of the pavement leaves no speck eith
   samples = [rgb(99, 99, 99), rgb(100, 100, 100), coat, rgb(101, 101, 101), rgb(102, 102, 100)]
   expect plain_median(samples) == coat
   expect stack_pixel(samples, 255, Policy { mode: :median, tolerance: 16, min_agreeing: 3 })
-    == Stacked { picture: [100, 100, 100], map: [51, 51, 51], flagged: 0 }
+    == Stacked { picture: [100, 100, 100], map: [51, 51, 51], counts: Counts {} }
 }
 
 test "gray frames give their exact median" (first: u16, others: [u16], tolerance: u8) {
@@ -163,5 +163,5 @@ test "the most frames, all white, overflow no count or sum" {
   white = List.filled(1, rgb(65_535, 65_535, 65_535))
   scene = Scene { format, frames: List.filled(65_535, white) }
   expect stack_scene(scene, Policy { mode: :mean, tolerance: 0, min_agreeing: 65_535 })
-    == Stacked { picture: List.filled(6, 255), map: [0, 0, 0], flagged: 0 }
+    == Stacked { picture: List.filled(6, 255), map: [0, 0, 0], counts: Counts {} }
 }

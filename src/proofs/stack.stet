@@ -41,11 +41,26 @@ spec fn word_for(finished: [Finished], marks: [u32], pixel: Int) -> u32 {
   if 1 <= agreeing <= marks.size { marks[Int(agreeing) - 1] } else { 0 }
 }
 
-spec fn flags_among(finished: [Finished], marks: [u32], pixels: Int) -> Int {
-  claim 0 <= result <= max(pixels, 0)
+spec fn was_replaced(finished: [Finished], pixel: Int) -> Bool {
+  opaque
 
-  if pixels <= 0 { return 0 }
-  flags_among(finished, marks, pixels - 1) + Int(word_for(finished, marks, pixels - 1) == 255)
+  if finished.size == 0 or pixel < 0 or pixel / finished.size >= lanes { return false }
+  finished[pixel % finished.size].replaced[pixel / finished.size] != 0
+}
+
+// The counts went up by those of a tile's first few pixels.
+spec fn adds_counts(
+  before: Counts,
+  after: Counts,
+  finished: [Finished],
+  marks: [u32],
+  pixels: Int,
+) -> Bool {
+  all = range_list(0, pixels)
+  after.flagged == before.flagged + all.count(pixel => word_for(finished, marks, pixel) == 255)
+    and after.replaced == before.replaced + all.count(pixel => was_replaced(finished, pixel))
+    and after.close_calls
+      == before.close_calls + all.count(pixel => word_for(finished, marks, pixel) == 0xffff)
 }
 
 // These bytes begin with a tile's first few pixels.
@@ -100,7 +115,7 @@ spec fn is_put<bits>(
     and map_start + 3 * pixels + 2 <= after.map.size
     and after.picture[..start] == before.picture[..start]
     and after.map[..map_start] == before.map[..map_start]
-    and after.flagged == before.flagged + flags_among(finished, marks, min(pixels, pixels_left))
+    and adds_counts(before.counts, after.counts, finished, marks, min(pixels, pixels_left))
     and are_stored<bits>(
       after.picture[start..][..194],
       after.map[map_start..][..3 * pixels + 2],
@@ -121,6 +136,7 @@ spec fn is_finished(choices: Finished, lane: Lane, job: Job, pixel: Int) -> Bool
   samples = job.strip.samples(pixel)
   is_color(choices.colors, lane, picture_pixel(samples, job.policy, job.top))
     and choices.agreeing[lane] == inliers(samples, job.policy, job.top).size
+    and (choices.replaced[lane] != 0) == is_replaced(samples, job.policy, job.top)
     and (choices.close_calls[lane] != 0) == rules.is_close_call(samples, job.policy, job.top)
 }
 
@@ -135,7 +151,7 @@ spec fn has_pixel<bits>(stacked: Stacked, job: Job, pixel: Int) -> Bool {
 spec fn has_pixels<bits>(stacked: Stacked, job: Job, pixels: Int) -> Bool {
   opaque
 
-  stacked.flagged == flags_in(job.strip, job.top, job.policy, min(pixels, job.strip.pixels))
+  stacked.counts.are_of(job.strip, job.top, job.policy, min(pixels, job.strip.pixels))
     and every pixel in 0..pixels { has_pixel<bits>(stacked, job, pixel) }
 }
 
@@ -157,6 +173,9 @@ proof fn finished_pixel<bits>(
   claim color_of(word_for(finished, marks, pixel)) == map_pixel(samples, job.policy, job.top)
   claim (word_for(finished, marks, pixel) == 255)
     == (map_pixel(samples, job.policy, job.top) == flag)
+  claim (word_for(finished, marks, pixel) == 0xffff)
+    == (map_pixel(samples, job.policy, job.top) == close_call)
+  claim was_replaced(finished, pixel) == is_replaced(samples, job.policy, job.top)
 
   rules.some_sample_agrees(samples, job.policy, job.top)
   if bits == 8 { picture_stays_in_range(samples, job.policy, job.top, 255) }
@@ -197,10 +216,10 @@ proof fn adds_tile<bits>(
     }
   }
 
-  counts_flags<bits>(job, first_pixel, finished, marks, min(pixels, job.strip.pixels - first_pixel))
+  counts_tile<bits>(job, first_pixel, finished, marks, min(pixels, job.strip.pixels - first_pixel))
 }
 
-proof fn counts_flags<bits>(
+proof fn counts_tile<bits>(
   job: Job,
   first_pixel: Size,
   finished: [Finished],
@@ -215,11 +234,21 @@ proof fn counts_flags<bits>(
     is_finished(finished[pixel % batches], pixel / batches, job, first_pixel + pixel)
   }
 
-  claim flags_in(job.strip, job.top, job.policy, first_pixel + pixels)
-    == flags_in(job.strip, job.top, job.policy, first_pixel) + flags_among(finished, marks, pixels)
+  spec (earlier, tile, both) =
+    (range_list(0, first_pixel), range_list(0, pixels), range_list(0, first_pixel + pixels))
+  claim both.count(pixel => map_pixel(job.strip.samples(pixel), job.policy, job.top) == flag)
+    == earlier.count(pixel => map_pixel(job.strip.samples(pixel), job.policy, job.top) == flag)
+      + tile.count(pixel => word_for(finished, marks, pixel) == 255)
+  claim both.count(pixel => is_replaced(job.strip.samples(pixel), job.policy, job.top))
+    == earlier.count(pixel => is_replaced(job.strip.samples(pixel), job.policy, job.top))
+      + tile.count(pixel => was_replaced(finished, pixel))
+  claim both.count(pixel => map_pixel(job.strip.samples(pixel), job.policy, job.top) == close_call)
+    == earlier.count(
+      pixel => map_pixel(job.strip.samples(pixel), job.policy, job.top) == close_call
+    ) + tile.count(pixel => word_for(finished, marks, pixel) == 0xffff)
 
   if pixels > 0 {
-    counts_flags<bits>(job, first_pixel, finished, marks, pixels - 1)
+    counts_tile<bits>(job, first_pixel, finished, marks, pixels - 1)
     finished_pixel<bits>(job, first_pixel, finished, marks, pixels - 1)
   }
 }
@@ -232,7 +261,7 @@ proof fn drops_padding<bits>(padded: Stacked, stacked: Stacked, job: Job, pixels
     has_pixels<bits>(padded, job, pixels)
   require padded.picture.size >= pixels * size, padded.map.size >= pixels * 3
   require stacked.picture == padded.picture[..strip.pixels * size]
-  require stacked.map == padded.map[..strip.pixels * 3], stacked.flagged == padded.flagged
+  require stacked.map == padded.map[..strip.pixels * 3], stacked.counts == padded.counts
 
   claim stacked.is_made_of(strip, job.top, job.policy)
 

@@ -14,7 +14,8 @@ data Options {
   frames: Size = 300,
   width: Size = 6000,
   height: Size = 4000,
-  deep: Bool,  // use 16 bits a channel, and not 8
+  deep: Bool,          // use 16 bits a channel, and not 8
+  people: Size = 100,  // how many are in each frame: 300 cover about 70% of its lower half
 }
 
 Options is cli.Cli { folder as "FOLDER" }
@@ -43,9 +44,9 @@ fn any_coat(seed: Int) -> Paint {
   [darkest + (seed >> 8) % range, darkest + (seed >> 16) % range, darkest + (seed >> 24) % range]
 }
 
-fn crowd(frame: Size) -> List<Person> {
+fn crowd(frame: Size, people: Size) -> List<Person> {
   var rng = random.new(frame)
-  List.filled_by(100, person => {
+  List.filled_by(people, person => {
     (left, top) = (rng.below(1020) - 20, 380 + rng.below(620))
     box = Box { left, top: max(top, 500), right: left + 21, bottom: top + 120 }
     Person { box, coat: any_coat(hash(frame, person, 1)) }
@@ -86,7 +87,7 @@ fn photograph(options: Options, frame: Size) -> List<u8> {
   var rng = random.new(1_000_000 + frame)
   header = "P6\n{options.width} {options.height}\n{if options.deep { 65_535 } else { 255 }}\n"
   var file = copy header.bytes
-  people = crowd(frame)
+  people = crowd(frame, options.people)
   for y in 0..options.height {
     var row = List.filled_by(options.width, x => scenery(options, frame, x, y))
     for Person { box, coat } in people {

@@ -12,9 +12,9 @@ import sys
 SHOOT = os.path.join(os.path.dirname(os.path.abspath(__file__)), "..", "demo", "shoot.py")
 
 
-def run(frames):
+def run(frames, *options):
     """Returns the exit code and the peak memory in megabytes."""
-    command = [os.environ["PROGRAM"], *frames, "-o", "out", "-m", "map"]
+    command = [os.environ["PROGRAM"], *frames, "-o", "out", "-m", "map", *options]
     process = subprocess.Popen(command, env={**os.environ, "STET_CORES": "4"})
     _, status, usage = os.wait4(process.pid, 0)
     return os.waitstatus_to_exitcode(status), usage.ru_maxrss // 1024
@@ -28,6 +28,12 @@ subprocess.run([sys.executable, SHOOT, ".", "2", "6000", "4000"], check=True)
 code, megabytes = run(["frame-000.ppm"] * 75 + ["empty.ppm"] * 151 + ["frame-001.ppm"] * 74)
 assert code == 0
 assert filecmp.cmp("out", "empty.ppm", shallow=False)
+assert megabytes < 100, megabytes
+
+# Where both frames have someone, no color has a majority. slow/crowd.py has a far denser crowd.
+crowded = ["frame-000.ppm"] * 90 + ["empty.ppm"] * 120 + ["frame-001.ppm"] * 90
+code, megabytes = run(crowded, "--choose", "commonest")
+assert code == 0
 assert megabytes < 100, megabytes
 
 for name, value in ("w", b"\xff"), ("b", b"\0"):

@@ -24,9 +24,9 @@ def load(path):
 
 def run(frames, *options, cores=4):
     command = [os.environ["PROGRAM"], *frames, "-o", "out", "-m", "map", *options]
-    subprocess.run(command, check=True, env={**os.environ, "STET_CORES": str(cores)})
+    report = subprocess.check_output(command, env={**os.environ, "STET_CORES": str(cores)})
     with open("out", "rb") as out, open("map", "rb") as marks:
-        return out.read(), marks.read()
+        return out.read(), marks.read(), report
 
 
 def distance(a, b):
@@ -58,3 +58,10 @@ for bits in 8, 16:
         # Where the square was mostly in view, no speck of anybody's coat is left.
         in_view = sum(distance(sample, truth) <= NOISE for sample in samples)
         assert in_view <= len(frames) // 2 or mark != FLAG, (bits, color, truth)
+
+    # A tolerance that's inside the noise leaves many pixels with no majority.
+    options = "--tolerance", "2", "--choose", "commonest"
+    first = run(frames, *options)
+    for rows, cores in (1, 4), (7, 1), (160, 3):
+        random.Random(rows).shuffle(frames)
+        assert run(frames, *options, "--strip-rows", str(rows), cores=cores) == first, (bits, rows)

@@ -23,6 +23,10 @@ pub simd fn poll<bits>(
     if is_color(chosen, k, color) and samples.of(k).has(color) {
       samples.among(agreeing, k) == agreeing_with(samples.among(voters, k), color, tolerance)
         and result[k] == agreeing_with(samples.among(voters, k), color, tolerance).size
+        and every frame in 0..group_frames * voters.size {
+          has_frame(agreeing, k, frame)
+            == (has_frame(voters, k, frame) and agrees(samples.color(k, frame), color, tolerance))
+        }
     }
   }
 
@@ -49,6 +53,9 @@ pub simd fn poll<bits>(
     if is_color(chosen, k, color) and samples.of(k).has(color) {
       samples.among(agreeing, k) == agreeing_with(samples.among(voters, k), color, tolerance)
         and size_of(agreeing, k) == samples.among(agreeing, k).size
+        and chosen[0][k] < 1 << bits
+        and chosen[1][k] < 1 << bits
+        and chosen[2][k] < 1 << bits
     }
   } by {
     color = color_in(chosen, k)

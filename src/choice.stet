@@ -150,16 +150,51 @@ pub simd fn Chooser.prefer_commonest<bits>(
     @has_chosen(samples, result, k, color)
   }
 
+  prove every k in 0..lanes {
+    first = color_in(middles.colors, k)
+    samples.of(k).size == samples.frames
+      and (2 * middles.agreeing[k] <= samples.frames
+        or rules.commonest(samples.of(k), first, @tolerance) == first)
+  } by {
+    everyone_is_each_frame(samples, k)
+    unfold rules.commonest(samples.of(k), color_in(middles.colors, k), @tolerance)
+  }
+
   if middles.have_majorities(samples.frames) { return middles }
 
+  prove every k in 0..lanes {
+    all = samples.of(k)
+    all.has(rules.leader(all, @tolerance))
+      and rules.support(all, rules.leader(all, @tolerance), @tolerance) > 0
+      and all.has(rules.candidate(all, @tolerance))
+  } by {
+    rules.candidate_is_a_sample(samples.of(k), @tolerance)
+  }
+
   led = @poll(samples, leaders(samples, samples.everyone, @tolerance, edit @agreeing).colors)
+  prove every k in 0..lanes {
+    @has_chosen(samples, led, k, rules.leader(samples.of(k), @tolerance))
+  }
+
   candidates = @poll(samples, @selector.medians_among(samples, @agreeing, led.agreeing))
+  prove every k in 0..lanes {
+    candidates.has(k, rules.candidate(samples.of(k), @tolerance), samples.of(k), @tolerance)
+  }
+
   enough = u32(majority(samples.frames))
   wins = row_of(k => {
     all_or_none((middles.agreeing[k] < enough) & (candidates.agreeing[k] > middles.agreeing[k]))
   })
 
-  @poll(samples, middles.replaced_by(candidates, wins).colors)
+  colors = middles.replaced_by(candidates, wins).colors
+  prove every k in 0..lanes {
+    color = rules.commonest(samples.of(k), color_in(middles.colors, k), @tolerance)
+    is_color(colors, k, color) and samples.of(k).has(color)
+  } by {
+    unfold rules.commonest(samples.of(k), color_in(middles.colors, k), @tolerance)
+  }
+
+  @poll(samples, colors)
 }
 
 // A lane has this color, which is one of its samples, and the chooser has those that agree with it.

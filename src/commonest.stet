@@ -2,13 +2,19 @@
 //
 // Every sample is put to a poll of all the others, so the time grows with the square of the number
 // of frames. The polls are on bit planes too, and take a step for 512 pairs of samples at once.
+part proofs/commonest
+
 import ./agreement { poll }
 import ./choice { Choices }
+import ./color { Color }
+import ./planes { has_frame }
 import ./planes { Lane, Plane, Row, all_or_none, group_frames, lanes, row_of, without, zeros }
 import ./policy { majority }
-import ./rules { has_rival, leader }
+import ./rules { agrees, far_from, has_rival, leader, leads, place, support }
+import ./rules { leader_is, leader_is_the_best_rival, sample_agrees_with_itself }
 import ./strip { FrameCount }
-import ./tile { Samples, color_at, color_in }
+import ./tile { Samples, color_at, color_in, is_color }
+import ./tile { among_all, among_filters, among_has_frame, everyone_is_each_frame }
 
 // Returns the voter that most voters agree with, and their number. Of several, it's the darkest. A
 // pixel that has no voters gets a count of 0. `agreeing` is scratch space.
@@ -19,6 +25,7 @@ pub simd fn leaders<bits>(
   edit agreeing: [Plane],
 ) -> Choices {
   proved require voters.size == samples.everyone.size, agreeing.size == voters.size
+  proved require has_only_frames(voters, samples.frames)
   claim never panics
   claim every k in 0..lanes {
     pool = samples.among(voters, k)
@@ -27,11 +34,49 @@ pub simd fn leaders<bits>(
 
   var best = Choices { colors: [zeros; 3], agreeing: zeros }
   for frame in 0..samples.frames {
+    invariant every k in 0..lanes {
+      color = color_in(best.colors, k)
+      is_color(best.colors, k, color)
+        and leads_first(samples, voters, k, tolerance, frame, color, best.agreeing[k])
+    }
+
     colors = samples.colors(frame)
     next = Choices { colors, agreeing: poll(samples, voters, colors, tolerance, edit agreeing) }
+    prove every k in 0..lanes {
+      next.has(k, samples.color(k, frame), samples.among(voters, k), tolerance)
+    } by {
+      everyone_is_each_frame(samples, k)
+      prove samples.of(k)[frame] == color_in(colors, k)
+    }
+
+    spec before = best
     (group, slot) = (voters[frame / group_frames], u32(1) << (frame % group_frames))
     wins = row_of(k => all_or_none((group[k] & slot != 0) & is_ahead(next, best, k)))
     best = best.replaced_by(next, wins)
+    prove every k in 0..lanes {
+      color = color_in(best.colors, k)
+      is_color(best.colors, k, color)
+        and leads_first(samples, voters, k, tolerance, frame + 1, color, best.agreeing[k])
+    } by {
+      prove (group[k] & slot != 0) == has_frame(voters, k, frame)
+      darker_comes_first(color_in(colors, k), color_in(before.colors, k))
+      leads_one_more(
+        samples,
+        voters,
+        k,
+        tolerance,
+        frame,
+        color_in(before.colors, k),
+        before.agreeing[k],
+      )
+    }
+  }
+
+  prove every k in 0..lanes {
+    pool = samples.among(voters, k)
+    best.has(k, leader(pool, tolerance), pool, tolerance)
+  } by {
+    leads_all(samples, voters, k, tolerance, color_in(best.colors, k), best.agreeing[k])
   }
 
   best
@@ -66,15 +111,36 @@ pub simd fn close_calls<bits>(
   var near = List.filled(samples.everyone.size, zeros)
   _ = poll(samples, samples.everyone, choices.colors, 2 * u32(tolerance), edit near)
   far = without(samples.everyone, near)
+  prove every k in 0..lanes {
+    samples.among(far, k) == far_from(samples.of(k), color_in(choices.colors, k), tolerance)
+  } by {
+    color = color_in(choices.colors, k)
+    among_filters(
+      samples,
+      samples.everyone,
+      far,
+      k,
+      sample => not agrees(sample, color, 2 * Int(tolerance)),
+    )
+  }
 
   // If any of the far samples is a rival, their leader is.
   rivals = leaders(samples, far, tolerance, edit near)
+  prove every k in 0..lanes {
+    has_rival(samples.of(k), color_in(choices.colors, k), tolerance)
+        == (2 * rivals.agreeing[k] >= choices.agreeing[k])
+      and rivals.agreeing[k] <= samples.frames
+  } by {
+    everyone_is_each_frame(samples, k)
+    leader_is_the_best_rival(samples.of(k), color_in(choices.colors, k), tolerance)
+  }
+
   row_of(k => is_open[k] & all_or_none(2 * rivals.agreeing[k] >= choices.agreeing[k]))
 }
 
 // More samples agree with one color than with the other, or as many and it's darker.
 inline fn is_ahead(one: Choices, other: Choices, lane: Lane) -> Bool {
-  (support, to_beat) = (one.agreeing[lane], other.agreeing[lane])
+  (votes, to_beat) = (one.agreeing[lane], other.agreeing[lane])
   is_darker = color_at(one.colors, lane).is_darker_than(color_at(other.colors, lane))
-  (support > to_beat) | ((support == to_beat) & is_darker)
+  (votes > to_beat) | ((votes == to_beat) & is_darker)
 }

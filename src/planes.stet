@@ -89,6 +89,10 @@ pub inline fn values_in<bits>(values: [Values<bits>], frame: Size) -> Row {
   (group, slot) = (frame / group_frames, u32(1) << (frame % group_frames))
   var found = zeros
   for bit in 0..bits {
+    invariant every k in 0..lanes {
+      found[k] == number_in(values[group], k, frame % group_frames, bit)
+    }
+
     plane = values[group][bit]
     found = row_of(k => if plane[k] & slot != 0 { found[k] | (u32(1) << bit) } else { found[k] })
   }

@@ -3,7 +3,7 @@
 //
 // None of this runs. src/stack.stet claims that the vector code gives these answers, and the lemmas
 // at the end say what follows for the photographer. It calls none of the program's code.
-part proofs/rules
+part proofs/leader, proofs/rules
 
 import ./color { Color }
 import ./policy { Policy }
@@ -221,9 +221,13 @@ pub proof fn frame_order_changes_nothing(a: [Color], b: [Color], policy: Policy,
   require is_permutation(a, b)
   claim picture_pixel(a, policy, top) == picture_pixel(b, policy, top)
   claim map_pixel(a, policy, top) == map_pixel(b, policy, top)
+  claim is_replaced(a, policy, top) == is_replaced(b, policy, top)
 
   tolerance = tolerance_of(policy, top)
   choice_ignores_order(a, b, tolerance, min(Int(top) / 255, tolerance))
+  commonest_ignores_order(a, b, middle_choice(a, policy, top), tolerance)
+  rivals_ignore_order(a, b, chosen(a, policy, top), tolerance)
+  agreement_ignores_order(a, b, chosen(a, policy, top), tolerance)
   average_ignores_order(inliers(a, policy, top), inliers(b, policy, top))
 }
 
@@ -233,6 +237,27 @@ pub proof fn flags_are_for_too_few(samples: [Color], policy: Policy, top: u16) {
   spec agreeing = samples.count(sample => agrees(sample, color, tolerance_of(policy, top)))
   claim (map_pixel(samples, policy, top) == Color { red: 255, green: 0, blue: 0 })
     == (agreeing < policy.min_agreeing)
+}
+
+// Yellow is only for close calls, so it's never mistaken for a shade of gray.
+pub proof fn yellow_is_for_close_calls(samples: [Color], policy: Policy, top: u16) {
+  claim (map_pixel(samples, policy, top) == Color { red: 255, green: 255, blue: 0 })
+    == is_close_call(samples, policy, top)
+}
+
+// Asking for the commonest color never loses a frame's agreement, nor changes a majority's pixel.
+pub proof fn commonest_does_no_harm(samples: [Color], usual: Policy, asked: Policy, top: u16) {
+  require usual.choose is :middle, asked.choose is :commonest
+  require asked.mode == usual.mode, asked.tolerance == usual.tolerance
+
+  spec (before, after) = (inliers(samples, usual, top).size, inliers(samples, asked, top).size)
+  claim after >= before
+  claim is_replaced(samples, asked, top) == (after > before)
+  claim if 2 * before > samples.size {
+    picture_pixel(samples, asked, top) == picture_pixel(samples, usual, top)
+  }
+
+  unfold commonest(samples, middle_choice(samples, asked, top), tolerance_of(asked, top))
 }
 
 // No passer-by replaces a color that more than half of the frames have.
@@ -246,6 +271,7 @@ pub proof fn majority_is_chosen(samples: [Color], color: Color, policy: Policy, 
     sample => sample == color,
     sample => agrees(sample, color, tolerance_of(policy, top)),
   )
+  unfold commonest(samples, color, tolerance_of(policy, top))
 }
 
 // However far off the outliers are, they can't pull a pixel away from the chosen sample.

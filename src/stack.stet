@@ -11,7 +11,9 @@ import ./ppm { Depth, MaxValue, color_from }
 import ./rules
 import ./rules { inliers, is_replaced, map_pixel, mark_for, picture_pixel, picture_stays_in_range }
 import ./strip { Strip, tile_bytes }
-import ./tile { Colors, Samples, Tile, batches, color_at, color_in, is_color }
+import ./tile {
+  Colors, Samples, Tile, batches, color_at, color_in, everyone_is_each_frame, is_color,
+}
 
 // The picture's and the map's pixels, as their files store them, and what the report says of them.
 pub data Stacked { picture: List<u8>, map: List<u8>, counts: Counts }
@@ -135,13 +137,47 @@ fn stack_tiles<bits>(strip: Strip, max_value: MaxValue, policy: Policy) -> Stack
   stacked
 }
 
-inline fn finish<bits>(
+fn finish<bits>(
   samples: Samples<bits>,
   max_value: MaxValue,
   policy: Policy,
   edit chooser: Chooser<bits>,
 ) -> Finished {
+  spec tolerance = rules.tolerance_of(policy, max_value)
+
+  proved require chooser.agreeing.size == samples.everyone.size
+  proved require chooser.tolerance == tolerance, chooser.window == min(max_value / 255, tolerance)
+  claim never panics
+  claim chooser.tolerance == old chooser.tolerance and chooser.window == old chooser.window
+  claim chooser.agreeing.size == old chooser.agreeing.size
+  claim every k in 0..lanes { result.has(k, samples.of(k), policy, max_value) }
+
+  prove every k in 0..lanes {
+    all = samples.of(k)
+    first = rules.middle_choice(all, policy, max_value)
+    agreeing = inliers(all, policy, max_value).size
+    all.size == samples.frames
+      and all.has(first)
+      and all.has(rules.chosen(all, policy, max_value))
+      and 1 <= agreeing <= samples.frames
+      and agreeing >= rules.support(all, first, tolerance)
+      and is_replaced(all, policy, max_value) == (agreeing > rules.support(all, first, tolerance))
+  } by {
+    everyone_is_each_frame(samples, k)
+    rules.choice_is_a_peer(samples.of(k), tolerance, chooser.window)
+    rules.some_sample_agrees(samples.of(k), policy, max_value)
+    unfold rules.commonest(
+      samples.of(k),
+      rules.middle_choice(samples.of(k), policy, max_value),
+      tolerance,
+    )
+  }
+
   middles = chooser.choose(samples)
+  prove every k in 0..lanes {
+    color_in(middles.colors, k) == rules.middle_choice(samples.of(k), policy, max_value)
+  }
+
   var finished = match policy.choose {
     :middle => Finished { colors: middles.colors, agreeing: middles.agreeing }
     :commonest => {
@@ -157,9 +193,7 @@ inline fn finish<bits>(
   }
 
   prove every k in 0..lanes {
-    1 <= samples.among(chooser.agreeing, k).size <= samples.frames
-  } by {
-    rules.some_sample_agrees(samples.of(k), policy, max_value)
+    samples.among(chooser.agreeing, k) == inliers(samples.of(k), policy, max_value)
   }
 
   if policy.mode is :mean { finished.colors = agreement.mean(samples, chooser.agreeing) }

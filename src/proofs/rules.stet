@@ -169,4 +169,6 @@ pub proof fn some_sample_agrees(samples: [Color], policy: Policy, top: u16) {
 
   tolerance = tolerance_of(policy, top)
   choice_is_a_peer(samples, tolerance, min(Int(top) / 255, tolerance))
+  commonest_is_a_sample(samples, middle_choice(samples, policy, top), tolerance)
+  sample_agrees_with_itself(samples, chosen(samples, policy, top), tolerance)
 }

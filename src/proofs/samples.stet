@@ -118,3 +118,29 @@ pub proof fn among_counts<bits>(
     })
   }
 }
+
+pub proof fn among_has_frame<bits>(samples: Samples<bits>, set: [Plane], lane: Lane, frame: Int) {
+  require has_frame(set, lane, frame)
+  claim samples.among(set, lane).has(samples.color(lane, frame))
+
+  prove every frames in 0..=group_frames * set.size {
+    frames <= frame or among_first(samples, set, lane, frames).has(samples.color(lane, frame))
+  }
+}
+
+pub proof fn among_all<bits>(
+  samples: Samples<bits>,
+  set: [Plane],
+  lane: Lane,
+  test: fn(Color) -> Bool,
+) {
+  require every frame in 0..group_frames * set.size {
+    not has_frame(set, lane, frame) or test(samples.color(lane, frame))
+  }
+
+  claim every color in samples.among(set, lane) { test(color) }
+
+  prove every frames in 0..=group_frames * set.size {
+    every color in among_first(samples, set, lane, frames) { test(color) }
+  }
+}

@@ -131,13 +131,17 @@ spec fn are_marks(marks: [u32], job: Job) -> Bool {
   }
 }
 
+// A lane has the answer for these samples.
+spec fn Finished.has(self, lane: Lane, samples: [Color], policy: Policy, top: u16) -> Bool {
+  is_color(@colors, lane, picture_pixel(samples, policy, top))
+    and @agreeing[lane] == inliers(samples, policy, top).size
+    and (@replaced[lane] != 0) == is_replaced(samples, policy, top)
+    and (@close_calls[lane] != 0) == rules.is_close_call(samples, policy, top)
+}
+
 // A lane has the answer for one of the strip's pixels.
-spec fn is_finished(choices: Finished, lane: Lane, job: Job, pixel: Int) -> Bool {
-  samples = job.strip.samples(pixel)
-  is_color(choices.colors, lane, picture_pixel(samples, job.policy, job.top))
-    and choices.agreeing[lane] == inliers(samples, job.policy, job.top).size
-    and (choices.replaced[lane] != 0) == is_replaced(samples, job.policy, job.top)
-    and (choices.close_calls[lane] != 0) == rules.is_close_call(samples, job.policy, job.top)
+spec fn is_finished(finished: Finished, lane: Lane, job: Job, pixel: Int) -> Bool {
+  finished.has(lane, job.strip.samples(pixel), job.policy, job.top)
 }
 
 spec fn has_pixel<bits>(stacked: Stacked, job: Job, pixel: Int) -> Bool {

@@ -58,11 +58,7 @@ inline fn Choices.have_majorities(self, frames: FrameCount) -> Bool {
   }
 
   var fewest = @agreeing[0]
-  for k in 0..lanes {
-    invariant every done in 0..k { fewest <= @agreeing[done] }
-
-    fewest = min(fewest, @agreeing[k])
-  }
+  for k in 0..lanes { fewest = min(fewest, @agreeing[k]) }
 
   fewest >= majority(frames)
 }
@@ -157,7 +153,6 @@ pub simd fn Chooser.prefer_commonest<bits>(
         or rules.commonest(samples.of(k), first, @tolerance) == first)
   } by {
     everyone_is_each_frame(samples, k)
-    unfold rules.commonest(samples.of(k), color_in(middles.colors, k), @tolerance)
   }
 
   if middles.have_majorities(samples.frames) { return middles }
@@ -172,10 +167,6 @@ pub simd fn Chooser.prefer_commonest<bits>(
   }
 
   led = @poll(samples, leaders(samples, samples.everyone, @tolerance, edit @agreeing).colors)
-  prove every k in 0..lanes {
-    @has_chosen(samples, led, k, rules.leader(samples.of(k), @tolerance))
-  }
-
   candidates = @poll(samples, @selector.medians_among(samples, @agreeing, led.agreeing))
   prove every k in 0..lanes {
     candidates.has(k, rules.candidate(samples.of(k), @tolerance), samples.of(k), @tolerance)
@@ -190,8 +181,6 @@ pub simd fn Chooser.prefer_commonest<bits>(
   prove every k in 0..lanes {
     color = rules.commonest(samples.of(k), color_in(middles.colors, k), @tolerance)
     is_color(colors, k, color) and samples.of(k).has(color)
-  } by {
-    unfold rules.commonest(samples.of(k), color_in(middles.colors, k), @tolerance)
   }
 
   @poll(samples, colors)

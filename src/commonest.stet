@@ -7,11 +7,11 @@ part proofs/commonest
 import ./agreement { poll }
 import ./choice { Choices }
 import ./color { Color }
-import ./planes { has_frame }
 import ./planes { Lane, Plane, Row, all_or_none, group_frames, lanes, row_of, without, zeros }
+import ./planes { has_frame }
 import ./policy { majority }
 import ./rules { agrees, far_from, has_rival, leader, leads, place, support }
-import ./rules { leader_is, leader_is_the_best_rival, sample_agrees_with_itself }
+import ./rules { leader_is, leader_is_the_best_rival }
 import ./strip { FrameCount }
 import ./tile { Samples, color_at, color_in, is_color }
 import ./tile { among_all, among_filters, among_has_frame, everyone_is_each_frame }
@@ -46,7 +46,6 @@ pub simd fn leaders<bits>(
       next.has(k, samples.color(k, frame), samples.among(voters, k), tolerance)
     } by {
       everyone_is_each_frame(samples, k)
-      prove samples.of(k)[frame] == color_in(colors, k)
     }
 
     spec before = best

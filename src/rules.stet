@@ -256,8 +256,6 @@ pub proof fn commonest_does_no_harm(samples: [Color], usual: Policy, asked: Poli
   claim if 2 * before > samples.size {
     picture_pixel(samples, asked, top) == picture_pixel(samples, usual, top)
   }
-
-  unfold commonest(samples, middle_choice(samples, asked, top), tolerance_of(asked, top))
 }
 
 // No passer-by replaces a color that more than half of the frames have.
@@ -271,7 +269,6 @@ pub proof fn majority_is_chosen(samples: [Color], color: Color, policy: Policy, 
     sample => sample == color,
     sample => agrees(sample, color, tolerance_of(policy, top)),
   )
-  unfold commonest(samples, color, tolerance_of(policy, top))
 }
 
 // However far off the outliers are, they can't pull a pixel away from the chosen sample.

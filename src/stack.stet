@@ -166,11 +166,6 @@ fn finish<bits>(
     everyone_is_each_frame(samples, k)
     rules.choice_is_a_peer(samples.of(k), tolerance, chooser.window)
     rules.some_sample_agrees(samples.of(k), policy, max_value)
-    unfold rules.commonest(
-      samples.of(k),
-      rules.middle_choice(samples.of(k), policy, max_value),
-      tolerance,
-    )
   }
 
   middles = chooser.choose(samples)
@@ -190,10 +185,6 @@ fn finish<bits>(
         close_calls: close_calls(samples, choices, chooser.tolerance, policy.min_agreeing),
       }
     }
-  }
-
-  prove every k in 0..lanes {
-    samples.among(chooser.agreeing, k) == inliers(samples.of(k), policy, max_value)
   }
 
   if policy.mode is :mean { finished.colors = agreement.mean(samples, chooser.agreeing) }

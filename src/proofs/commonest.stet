@@ -58,13 +58,7 @@ proof fn leads_one_more<bits>(
     leads_first(samples, voters, lane, tolerance, frame + 1, color, count)
   }
 
-  unfold leads_first(samples, voters, lane, tolerance, frame, color, count)
-  unfold leads_first(samples, voters, lane, tolerance, frame + 1, color, count)
-  unfold leads_first(samples, voters, lane, tolerance, frame + 1, next, votes)
-  if has_frame(voters, lane, frame) {
-    among_has_frame(samples, voters, lane, frame)
-    sample_agrees_with_itself(pool, next, tolerance)
-  }
+  if has_frame(voters, lane, frame) { among_has_frame(samples, voters, lane, frame) }
 }
 
 proof fn leads_all<bits>(
@@ -82,11 +76,8 @@ proof fn leads_all<bits>(
 
   claim color == leader(pool, tolerance) and count == support(pool, color, tolerance)
 
-  unfold leads_first(samples, voters, lane, tolerance, samples.frames, color, count)
   if count == 0 {
     among_all(samples, voters, lane, _ => false)
-    prove pool.size == 0
-    unfold leader(pool, tolerance)
   } else {
     among_all(samples, voters, lane, other => leads(pool, color, other, tolerance))
     leader_is(pool, color, tolerance)

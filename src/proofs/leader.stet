@@ -18,8 +18,6 @@ pub proof fn leader_exists(samples: [Color], tolerance: Int) {
   claim is_leader(samples, leader(samples, tolerance), tolerance)
 
   prove is_leader(samples, leader_so_far(samples, tolerance, samples.size), tolerance)
-
-  unfold leader(samples, tolerance)
 }
 
 pub proof fn leader_is(samples: [Color], color: Color, tolerance: Int) {
@@ -30,7 +28,6 @@ pub proof fn leader_is(samples: [Color], color: Color, tolerance: Int) {
   leader_exists(samples, tolerance)
   found = leader(samples, tolerance)
   prove leads(samples, color, found, tolerance) and leads(samples, found, color, tolerance)
-  prove place(color, :by_brightness) == place(found, :by_brightness)
 }
 
 pub proof fn candidate_is_a_sample(samples: [Color], tolerance: Int) {
@@ -40,7 +37,6 @@ pub proof fn candidate_is_a_sample(samples: [Color], tolerance: Int) {
   claim samples.has(candidate(samples, tolerance))
 
   leader_exists(samples, tolerance)
-  sample_agrees_with_itself(samples, leader(samples, tolerance), tolerance)
   middle_exists(agreeing_with(samples, leader(samples, tolerance), tolerance), :by_brightness)
 }
 
@@ -49,7 +45,6 @@ pub proof fn commonest_is_a_sample(samples: [Color], first: Color, tolerance: In
   claim samples.has(commonest(samples, first, tolerance))
 
   candidate_is_a_sample(samples, tolerance)
-  unfold commonest(samples, first, tolerance)
 }
 
 // If any of the far samples is a rival, their leader is.
@@ -60,8 +55,6 @@ pub proof fn leader_is_the_best_rival(samples: [Color], color: Color, tolerance:
   claim has_rival(samples, color, tolerance)
     == (2 * support(far, leader(far, tolerance), tolerance) >= support(samples, color, tolerance))
 
-  sample_agrees_with_itself(samples, color, tolerance)
-  unfold has_rival(samples, color, tolerance)
   if far.size > 0 { leader_exists(far, tolerance) }
 }
 
@@ -69,16 +62,10 @@ proof fn leader_ignores_order(a: [Color], b: [Color], tolerance: Int) {
   require is_permutation(a, b)
   claim leader(a, tolerance) == leader(b, tolerance)
 
-  permutation_size(a, b)
   if a.size > 0 {
     leader_exists(a, tolerance)
     color = leader(a, tolerance)
     agreement_ignores_order(a, b, color, tolerance)
-    prove every other in b { leads(b, color, other, tolerance) } by {
-      prove a.has(other)
-      agreement_ignores_order(a, b, other, tolerance)
-    }
-
     leader_is(b, color, tolerance)
   }
 }
@@ -95,10 +82,6 @@ proof fn commonest_ignores_order(a: [Color], b: [Color], first: Color, tolerance
     agreeing_with(b, color, tolerance),
     :by_brightness,
   )
-  agreement_ignores_order(a, b, first, tolerance)
-  agreement_ignores_order(a, b, candidate(a, tolerance), tolerance)
-  unfold commonest(a, first, tolerance)
-  unfold commonest(b, first, tolerance)
 }
 
 proof fn rivals_ignore_order(a: [Color], b: [Color], color: Color, tolerance: Int) {
@@ -108,13 +91,4 @@ proof fn rivals_ignore_order(a: [Color], b: [Color], color: Color, tolerance: In
   (of_a, of_b) = (far_from(a, color, tolerance), far_from(b, color, tolerance))
   prove is_permutation(of_a, of_b)
   agreement_ignores_order(a, b, color, tolerance)
-  prove every rival in of_a {
-    of_b.has(rival) and support(of_a, rival, tolerance) == support(of_b, rival, tolerance)
-  } by {
-    agreement_ignores_order(of_a, of_b, rival, tolerance)
-  }
-
-  prove every rival in of_b { of_a.has(rival) }
-  unfold has_rival(a, color, tolerance)
-  unfold has_rival(b, color, tolerance)
 }

@@ -6,16 +6,6 @@ pub proof fn count_grows<T: Exact>(items: [T], fewer: fn(T) -> Bool, more: fn(T)
   claim items.count(fewer) <= items.count(more)
 }
 
-proof fn count_apart<T: Exact>(
-  items: [T],
-  one: fn(T) -> Bool,
-  other: fn(T) -> Bool,
-  whole: fn(T) -> Bool,
-) {
-  require every item in items { Int(one(item)) + Int(other(item)) <= Int(whole(item)) }
-  claim items.count(one) + items.count(other) <= items.count(whole)
-}
-
 proof fn one_middle(samples: [Color], order: Order, a: Color, b: Color) {
   require is_middle(samples, order, a), is_middle(samples, order, b)
   claim place(a, order) >= place(b, order)
@@ -97,12 +87,6 @@ proof fn median_splits(samples: [Color], low: Int, high: Int) {
     sample => luma(sample) < low,
     sample => place(sample, :by_brightness) < center,
   )
-  count_apart(
-    samples,
-    sample => luma(sample) > high,
-    sample => place(sample, :by_brightness) <= center,
-    _ => true,
-  )
 }
 
 proof fn majority_is_median(samples: [Color], color: Color) {
@@ -170,5 +154,4 @@ pub proof fn some_sample_agrees(samples: [Color], policy: Policy, top: u16) {
   tolerance = tolerance_of(policy, top)
   choice_is_a_peer(samples, tolerance, min(Int(top) / 255, tolerance))
   commonest_is_a_sample(samples, middle_choice(samples, policy, top), tolerance)
-  sample_agrees_with_itself(samples, chosen(samples, policy, top), tolerance)
 }

@@ -122,10 +122,6 @@ pub proof fn among_counts<bits>(
 pub proof fn among_has_frame<bits>(samples: Samples<bits>, set: [Plane], lane: Lane, frame: Int) {
   require has_frame(set, lane, frame)
   claim samples.among(set, lane).has(samples.color(lane, frame))
-
-  prove every frames in 0..=group_frames * set.size {
-    frames <= frame or among_first(samples, set, lane, frames).has(samples.color(lane, frame))
-  }
 }
 
 pub proof fn among_all<bits>(

@@ -209,9 +209,6 @@ proof fn adds_tile<bits>(
   picture = after.picture[first_pixel * size..][..194]
   map = after.map[first_pixel * 3..][..3 * pixels + 2]
   unfold are_stored<bits>(picture, map, finished, marks, pixels)
-  prove every pixel in 0..pixels {
-    is_finished(finished[pixel % batches], pixel / batches, job, first_pixel + pixel)
-  }
 
   prove every pixel in 0..first_pixel + pixels { has_pixel<bits>(after, job, pixel) } by {
     if pixel < first_pixel {} else {

@@ -1,19 +1,26 @@
 # Notes
 
 ## Open questions about the spec
-None. The owner has settled them all, and the answers are among the rules below.
+- Should `--every` put a shoot that's in several folders in order by folder first? It does now, which
+  suits a camera that starts a new folder and restarts its numbers. If you sort one run of numbers
+  into folders such as sunny/ and cloudy/, a trial is still spread over them all, but counts from
+  the first frame in cloudy/.
 
 ## Rules that must always hold
 1. In median mode, each pixel of my picture is a color that some frame really had there. With
    `--choose middle`, it's of middle brightness.
-2. I get the same picture, map and report for every strip height and every order of the frames.
+2. I get the same picture, map and report for every strip height and every order of the frames,
+   with `--every` too.
 3. A pixel with too few agreeing samples is always flagged in red, and no other pixel is.
 4. If more than half of my frames show the very same color at a pixel, no passer-by replaces it.
 5. With outlier rejection, a sample that's far from the chosen one never tints the average.
-6. My frames are never overwritten, and a bad frame or a crash never leaves me half a picture.
+6. My frames are never overwritten, even those that a trial skips, and a bad frame or a crash never
+   leaves me half a picture.
 7. The frames don't have to fit in memory: only a few strips of them are held at a time.
 8. At no pixel do fewer frames agree with `--choose commonest` than with `--choose middle`. Where
    more than half agreed, the picture's pixel is the same.
+9. A trial with `--every` gives exactly the picture, map and report of an ordinary run on just the
+   frames that it uses.
 
 ## Other rules
 - "Raw frames" are uncompressed pictures in binary PPM. A camera's own raw format isn't read.
@@ -40,14 +47,24 @@ None. The owner has settled them all, and the answers are among the rules below.
 - A mean is rounded to the nearest value, and a half is rounded up.
 - A flagged pixel still gets its median or mean in the picture, and flags don't change the exit code.
 - The map's gray is the share of frames that disagree, out of 255, rounded up.
-- A run takes up to 65,535 frames, which is what its 32-bit sums hold. A file that's named twice
-  counts twice. Frames that come to over 2^56 bytes in all are refused as too large.
+- A run takes up to 65,535 frames, which is what its 32-bit sums hold. That counts those that
+  `--every` skips, and a file that's named twice counts twice. If the frames that are used come to
+  over 2^56 bytes in all, they're refused as too large.
+- `--every N` uses the shoot's first frame and every Nth after it, for any N from 1 to 2^63 - 1. The
+  shoot's order is that of the names as they're typed, folders included, and not their order on the
+  command line. A run of digits counts as a number, so frame-9 is before frame-10. All else goes
+  byte by byte, as do names that differ only in leading zeros.
+- Majorities, the default `--min-agreeing`, the map's grays and the report go by the frames that are
+  used. A `--min-agreeing` that's given isn't scaled.
+- A skipped frame isn't opened, so it may be damaged, missing or changing. It's only looked up, to
+  see that it isn't an output. If the system can't say, as for a loop of links, the run fails.
 - A frame has to be a regular file with one picture in it, and nothing after its last pixel.
 - A frame that changes during the run fails it, though that may not be noticed until the end.
   One that's rewritten in place with its size kept and its time put back isn't noticed, and a chmod
   or a new hard link doesn't count as a change.
 - An output that's also a frame or the other output is refused, as is a `--min-agreeing` above the
-  number of frames. Any other file with an output's name is replaced. One output may be /dev/null.
+  number of frames used. Any other file with an output's name is replaced. One output may be
+  /dev/null.
 - Two new names that turn out to be one file, through a dangling link or on a disk that ignores case,
   are only refused at the end. That file is left, and holds the picture.
 - The report is printed after the outputs are saved. If it can't be, they stay, and the exit

@@ -9,6 +9,7 @@ import ./develop { StripRows, develop, strip_pixels }
 import ./frames { BadFrame, Frames, room_for_open_files }
 import ./policy { ChoiceRule, Mode, Policy }
 import ./strip { FrameCount }
+import ./trial { Step, used_frames }
 
 // Removes passers-by from aligned photographs. All files are binary PPM, of 8 or 16 bits.
 data Options {
@@ -21,7 +22,11 @@ data Options {
   // flag a pixel if fewer frames agree (default: more than half, or than a fifth with commonest)
   min_agreeing: FrameCount?,
   strip_rows: StripRows?,  // rows of each frame that a core reads at a time (default: 48 KB)
-} where (min_agreeing else 1) <= frames.size, "--min-agreeing is more than the number of frames"
+  step: Step = 1,          // for a trial, use the first frame by name and every Nth after it
+}
+  where (min_agreeing else 1) <= frames.size, "--min-agreeing is more than the number of frames",
+    (min_agreeing else 1) <= frames.size.ceil_div(step),
+    "--min-agreeing is more than the number of frames that --every uses"
 
 type FrameFiles = List<cli.File> where 1 <= it.size <= 65_535, "give from 1 to 65,535 frames"
 
@@ -30,7 +35,8 @@ Options is cli.Cli {
   out as "-o --out PICTURE",
   map as "-m --map MAP",
   mode as "--mode",
-  choose as "--choose"
+  choose as "--choose",
+  step as "--every N"
 }
 
 // The system has said that neither output is any of the frames, or the other output.
@@ -42,7 +48,7 @@ spec fn are_apart(frames: [cli.File], out: Path, map: Path) -> Bool {
 }
 
 // Catches a slip that would destroy a frame, or that would stack last time's output with them, as
-// `*.ppm` does on a second run.
+// `*.ppm` does on a second run. It covers the frames that a trial skips too.
 fn refuse_overwriting(options: Options) {
   claim if succeeds {
     are_apart(options.frames, options.out.path(), options.map.path())
@@ -70,8 +76,9 @@ fn run(options: Options) {
 
   // The frames, the outputs and the policy are those of the command line.
   claim before develop(frames, policy, _, out, map, _) {
-    frames.count == options.frames.size
-      and (every index, frame in options.frames { frames.name(index) == frame.path().display() })
+    used = used_frames(options.frames, options.step)
+    frames.count == used.size
+      and (every index, frame in used { frames.name(index) == frame.path().display() })
       and out == options.out.path()
       and map == options.map.path()
       and policy.mode == options.mode
@@ -88,7 +95,8 @@ fn run(options: Options) {
   }
 
   refuse_overwriting(options)
-  frames = Frames.open(options.frames.map(file => file.path()), room_for_open_files())
+  paths = used_frames(options.frames, options.step).map(file => file.path())
+  frames = Frames.open(paths, room_for_open_files())
   min_agreeing = options.min_agreeing else options.choose.usual_min_agreeing(frames.count)
   policy = Policy {
     mode: options.mode,

@@ -165,6 +165,91 @@ test "any other choice is a mistake in the command line" with scenarios {
   })
 }
 
+// Writes frame-01.ppm and so on, and returns their names.
+fn write_shoot(files: [Text]) -> List<Text> {
+  names = List.filled_by(files.size, index => "frame-{(index + 1).zero_pad(2)}.ppm")
+  for index, name in names { write_file(name, files[index]) }
+  names
+}
+
+// A frame of one gray pixel for each character.
+fn gray_frames(levels: Str) -> List<Text> {
+  levels.char_list().map(level => "P6\n1 1\n255\n{level}{level}{level}")
+}
+
+// Expects this report, picture and map, with the frames given forward and backward.
+fn expect_trial(files: [Text], options: Str, report: Str, picture: [Color], map: [Color]) {
+  format = Format { width: picture.size, height: 1, max_value: 255 }
+  scenarios.run(main, autostart: false, () => {
+    names = write_shoot(files)
+    for given in [names, names.reversed()] {
+      expect run_command("{given.join(" ")} -o out.ppm -m map.ppm {options}")
+        == CommandResult { stdout: report }
+      expect read_file_bytes("out.ppm") == ppm_file(format, picture)
+      expect read_file_bytes("map.ppm") == ppm_file(format, map)
+    }
+  })
+}
+
+test "a trial uses the first frame and every Nth, and doesn't scale --min-agreeing" with scenarios {
+  report = "flagged 0 of 1 pixels, where fewer than 3 of 3 frames agree\n"
+  expect_trial(gray_frames("d(<f~Me"), "--every 3 --min-agreeing 3", report, [gray(101)], [gray(0)])
+}
+
+test "a majority is of the frames that are used" with scenarios {
+  (step, report, mark) = each(
+    (2, "flagged 1 of 1 pixels, where fewer than 2 of 3 frames agree\n", red),
+    (1, "flagged 0 of 1 pixels, where fewer than 4 of 6 frames agree\n", gray(85)),
+  )
+
+  expect_trial(gray_frames("(PPPxP"), "--every {step}", report, [gray(80)], [mark])
+}
+
+test "a step of the whole shoot or more uses just the first frame" with scenarios {
+  step = each(3, 10, 65_536, Int.max_value())
+  report = "flagged 0 of 1 pixels, where fewer than 1 of 1 frames agree\n"
+  expect_trial(gray_frames("(ZZ"), "--every {step}", report, [gray(40)], [gray(0)])
+}
+
+test "a trial can average the commonest color" with scenarios {
+  report = "flagged 0 of 1 pixels, where fewer than 2 of 5 frames agree\n"
+    + "replaced: 1; close calls: 1\n"
+  options = "--every 2 --choose commonest --mode mean"
+  expect_trial(gray_frames("xP(PyP<PPP"), options, report, [gray(121)], [yellow])
+}
+
+test "a skipped frame may be damaged or of another size" with scenarios {
+  files: List<Text> = [
+    "P6\n2 1\n255\n222xxx",
+    "not a picture\n",
+    "P6\n1 1\n255\n222",
+    "P6\n2 1\n255\n444ZZZ",
+    "P6\n2 1\n255\nabc",
+  ]
+
+  report = "flagged 1 of 2 pixels, where fewer than 2 of 2 frames agree\n"
+  expect_trial(files, "--every 3", report, [gray(50), gray(90)], [gray(0), red])
+}
+
+test "a bad step, or more to agree than are used, is a mistake in the command line" with scenarios {
+  (options, message) = each(
+    ("--every 2 --min-agreeing 4", "--min-agreeing is more than the number of frames that --every"),
+    ("--min-agreeing 7", "--min-agreeing is more than the number of frames (see --help)"),
+    ("--every 0", "--every"),
+    ("--every -1", "--every"),
+    ("--every 1.5", "--every"),
+    ("--every third", "--every"),
+    ("--every", "--every"),
+  )
+
+  scenarios.run(main, autostart: false, () => {
+    names = write_shoot(gray_frames("PPPPPP"))
+    result = run_command("{names.join(" ")} -o out -m map {options}")
+    expect result.exit_code == 2 and result.stdout == "" and result.stderr.contains(message)
+    expect read_file_bytes("out") is none and read_file_bytes("map") is none
+  })
+}
+
 test "any strip height and frame order gives the model's files" (
   shoot: Shoot,
   mode: Mode,
@@ -238,6 +323,16 @@ test "an output can't be a frame or the other output" with scenarios {
   with_square(() => {
     outputs = each("-o b -m map", "-o out -m ./b", "-o out -m ./out")
     expect run_command("a b c {outputs}").exit_code == 2
+    expect read_file_bytes("b") == "P6 2 1 255\n~0~PPP".bytes
+    expect read_file_bytes("out") is none and read_file_bytes("map") is none
+  })
+}
+
+test "an output can't be a frame that a trial skips" with scenarios {
+  with_square(() => {
+    outputs = each("-o b -m map", "-o out -m ./b")
+    result = run_command("a b c {outputs} --every 2")
+    expect result.exit_code == 2 and result.stderr.contains("both a frame and an output")
     expect read_file_bytes("b") == "P6 2 1 255\n~0~PPP".bytes
     expect read_file_bytes("out") is none and read_file_bytes("map") is none
   })

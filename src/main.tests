@@ -278,6 +278,39 @@ test "any strip height and frame order gives the model's files" (
   })
 }
 
+// What a good run prints and saves.
+fn outcome(names: [Text], options: Str) -> (Text, List<u8>?, List<u8>?) {
+  result = run_command("{names.join(" ")} -o out -m map {options}")
+  expect result.exit_code == 0
+  (result.stdout, read_file_bytes("out"), read_file_bytes("map"))
+}
+
+type SmallStep = Int where 1 <= it <= 12
+
+// The names aren't padded, so f10 would come before f2 if they were sorted as plain text.
+test "in any frame order, a trial is an ordinary run on the frames that it uses" (
+  shoot: Shoot,
+  mode: Mode,
+  choose: ChoiceRule,
+  step: SmallStep,
+) with scenarios {
+  options = "--mode {mode.name} --choose {choose.name}"
+  scenarios.run(main, autostart: false, () => {
+    var names = write_frames(shoot.scene()), used = List<Text>(), rng = random.new(shoot.seed)
+    for index, name in names {
+      if index % step == 0 { used.push(name) } else { write_file(name, "damaged") }
+    }
+
+    rng.shuffle(edit names)
+    trial = outcome(names, "{options} --every {step}")
+    expect trial == outcome(used, options)
+  })
+}
+
+test "a file that's named twice takes two places in the shoot" with scenarios {
+  with_square(() => expect outcome(["c", "a", "b", "a"], "--every 2") == outcome(["a", "b"], ""))
+}
+
 test "a strip may be taller than the frames" with scenarios {
   with_square(() => {
     expect run_command("a b c -o out -m map --strip-rows {Int.max_value()}").exit_code == 0

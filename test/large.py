@@ -43,3 +43,11 @@ for name, value in ("w", b"\xff"), ("b", b"\0"):
 assert run(["b"] * 32767 + ["w"] * 32768)[0] == 0
 assert filecmp.cmp("out", "w", shallow=False)
 assert run(["w"] * 65536)[0] == 2
+
+# A trial finds its frames among the most that can be given, and the limit counts the rest too.
+names = [str(number) for number in range(65535, 0, -1)]
+for number in range(1, 65536, 1000):
+    os.link("w", str(number))
+assert run(names, "--every", "1000", "--min-agreeing", "66")[0] == 0
+assert filecmp.cmp("out", "w", shallow=False)
+assert run(names + ["65536"], "--every", "1000")[0] == 2

@@ -39,8 +39,11 @@ expect_text err 'no such file or folder'
 # A link to a frame is that frame.
 ln -s a.ppm soft.ppm
 ln a.ppm hard.ppm
+cp b.ppm 1.ppm
 for link in soft.ppm hard.ppm; do
   expect_exit 2 "$PROGRAM" a.ppm b.ppm --out "$link" --map map.ppm
+  expect_text err 'both a frame and an output'
+  expect_exit 2 "$PROGRAM" 1.ppm a.ppm --every 2 --out "$link" --map map.ppm
   expect_text err 'both a frame and an output'
 done
 
@@ -56,5 +59,10 @@ expect_text err 'folder'
 mkfifo pipe.ppm
 expect_exit 1 "$PROGRAM" pipe.ppm --out clean.ppm --map map.ppm
 
+# A trial doesn't open the frames that it skips.
+expect_exit 0 "$PROGRAM" pipe.ppm missing.ppm a.ppm --every 3 --out clean.ppm --map map.ppm
+printf 'P6\n2 1\n255\naaa000' | cmp - clean.ppm
+
 expect_exit 0 "$PROGRAM" --help
 expect_text out usage
+expect_text out '--every N'

@@ -47,3 +47,55 @@ Each follows from NOTES.md, but could hurt. The worst is first.
   I stopped it at 16 GB in use, so I didn't see the end. I expect that the system would kill it.
 - In a trial, a name that isn't UTF-8 doesn't quite sort byte by byte: the byte 0x80 came after 日
   (0xE6 0x97 0xA5). How the names were listed still made no difference.
+
+## 2027-01-07, second review, at f20acce
+
+I looked where the first review didn't, and found no new bug. The code hasn't changed since, so its
+bug and its questions still stand.
+
+### What I tried
+- The release build, and the code for processors without AVX2, which I reached by hiding AVX2 from a
+  scratch copy of each build. All four matched a new model on 1,339 random shoots of up to 8,193
+  frames, with headers of different lengths that end near 512 and 1,024 bytes.
+- A frame of 4.5 GB, up to 128 cores, and 4 GB of frames that were out of the system's cache, partly
+  in it, or pushed out during the run. The pictures were right, and cold frames took as long as `cat`.
+- 2,500 trials on names with stray bytes, look-alike characters and 30-digit numbers, each listed in
+  three orders. The same frames were always used.
+- Outputs that are folders, pipes, open descriptors, links or names of 255 bytes. Outputs and their
+  temporary files removed or relinked during a run, six signals, and errors injected into reads,
+  writes, syncs and renames. No output was ever left half written.
+
+### For the owner to decide
+Each is allowed by NOTES.md, but could hurt. The worst is first.
+1. **Dark 16-bit frames get almost no flags.** The tolerance is a share of the header's maximum, and
+   not of the values that the frames use. README.md's 200 frames have 3,169 red pixels. Made linear,
+   as `dcraw -4` writes them, and two stops dark, they had 281, and three stops dark, none. Brightened
+   again, 1,795 of that picture's pixels were over 20 levels from the empty square. `--tolerance 1`
+   brought the flags back, but there's no finer step. With 12-bit values under a maximum of 65535, the
+   map was all black, and `--mode mean` averaged the passers-by in. Should the program warn of this?
+2. **With `commonest` and four frames or fewer, nothing is red,** since the default `--min-agreeing`
+   is 1. On README.md's frames, `--every 50` printed `flagged 0`, and `--every 40` flagged 3,021. Most
+   bad pixels were yellow, but grays 70, 100 and 130, of which no two agree, give an ordinary gray.
+   Should the default be at least 2?
+3. **One sample can join two groups of coats into a majority.** With `commonest`, 7 frames of gray
+   200, 4 of 84, 4 of 116 and one of 100 give 100. It's gray in the map, as 9 of 16 agree with it,
+   where `middle`'s choice had only 5. Should a replaced pixel with a strong rival be yellow anyway?
+4. **A frame that's listed twice votes twice,** as when two patterns overlap. Of three frames of gray
+   100 and two of 32, `f-*.ppm f-[45].ppm` gave 32, unflagged. With every name listed twice,
+   `--every 2` used every frame. Should a repeat be refused?
+5. **`-m mean`, typed for `--mode mean`, is taken as the map's name,** even after `--map map.ppm`. The
+   run gave exit code 0 and saved the map as `mean`, leaving the old map.ppm beside the new picture.
+   Should a second `--map` or `--out` be refused?
+
+### Noticed
+- A frame that has the very name of an output's hidden temporary file, `.o.af63e24c8601f6be.saving~`
+  for `-o o`, is deleted as a leftover, and the run then fails. That breaks rule 6, but I can't see a
+  real frame getting such a name.
+- `commonest`'s time goes by how scattered the crowded pixels are, and not just by their area. With
+  one pixel in 16 crowded, it took 0.17 s in one patch and 0.74 s spread evenly. With all, 0.86 s.
+- With `STET_MEMORY=1G`, `--strip-rows 100` used 4.1 GB and gave exit code 0, and not 102. That fits
+  the first review's doubt about that code. I didn't run the machine out of memory to settle it.
+- `-o clean.ppm -m .` says that the two are the same file. If the first frame is the one of another
+  size, the message names only the second.
+- With 128 cores and a hard limit of 256 open files, the run failed with "too many files are open".
+  64 cores, or a limit of 1,024, worked.

@@ -371,6 +371,23 @@ test "an output can't be a frame that a trial skips" with scenarios {
   })
 }
 
+test "a frame that takes the place of a forgotten output's name is kept" with scenarios {
+  outputs = each("-m map.ppm -o", "-o out.ppm -m")
+  scenarios.run(main, autostart: false, () => {
+    names = write_shoot(gray_frames("xP("))
+    earlier = "P6\n# made by empty-square\n1 1\n255\nZZZ"
+    write_file("out.ppm", earlier)
+    expect run_command("{outputs} {names.join(" ")}") == CommandResult {
+      exit_code: 2,
+      stderr: "empty-square: frame-01.ppm would be replaced, but isn't marked as made by "
+        + "empty-square: delete it, or choose another name (see --help)\n",
+    }
+
+    expect read_file_bytes("frame-01.ppm") == "P6\n1 1\n255\nxxx".bytes
+    expect read_file_bytes("out.ppm") == earlier.bytes and read_file_bytes("map.ppm") is none
+  })
+}
+
 test "damage that's found in the last strip leaves the old outputs" with scenarios {
   with_square(() => {
     write_file("tall", concat(["P6 1 40 98\n", "a".repeat(119), "z"]))

@@ -47,6 +47,17 @@ spec fn are_apart(frames: [cli.File], out: Path, map: Path) -> Bool {
   }
 }
 
+// The name leads to no file, or enough of its file has been read to rule out a binary PPM that this
+// program didn't mark as its own.
+spec fn is_safe_to_replace(path: Path) -> Bool {
+  (any io.stat(asked) returned stat { asked == path and stat?.kind is not some(:file) })
+    or every contents: List<u8> {
+      if io.holds(path.display(), contents) and contents.starts_with("P6") {
+        contents.starts_with("P6\n# made by empty-square\n")
+      }
+    }
+}
+
 // Catches a slip that would destroy a frame, or that would stack last time's output with them, as
 // `*.ppm` does on a second run. It covers the frames that a trial skips too.
 fn refuse_overwriting(options: Options) {
@@ -73,6 +84,10 @@ fn run(options: Options) {
   claim before develop(_, _, _, _, _, _) { refuse_overwriting returned _ }
   claim before develop(_, _, _, out, map, _) { are_apart(options.frames, out, map) }
   claim never uses files except [files.read, develop]
+
+  // No photograph is replaced, listed or not. Both outputs are looked at before the first write.
+  claim before develop(_, _, _, out, map, _) { is_safe_to_replace(out) and is_safe_to_replace(map) }
+  claim before develop(_, _, _, _, _, _) { not develop called }
 
   // The frames, the outputs and the policy are those of the command line.
   claim before develop(frames, policy, _, out, map, _) {

@@ -21,6 +21,10 @@ def halves(top, bottom):
     return b"P6\n6000 4000\n255\n" + top * 12_000_000 + bottom * 12_000_000
 
 
+def marked(contents):
+    return b"P6\n# made by empty-square\n" + contents.removeprefix(b"P6\n")
+
+
 def save(name, contents):
     with open(name, "wb") as file:
         file.write(contents)
@@ -44,10 +48,12 @@ with tempfile.TemporaryDirectory() as folder:
     empty = halves(SKY, PAVEMENT)
     coats = [save(f"coat{index}", halves(SKY, coat)) for index, coat in enumerate(COATS)]
     assert run([save("empty", empty)] * 90 + coats * 70) == (
-        "replaced: 12,000,000; close calls: 12,000,000", empty, halves(BLACK, YELLOW)
+        "replaced: 12,000,000; close calls: 12,000,000", marked(empty), marked(halves(BLACK, YELLOW))
     )
 
     # White leads black by one frame, and the median is gray.
     black, gray, white = (b"P6\n1 1\n65535\n" + value * 6 for value in (b"\0", b"\x80", b"\xff"))
     frames = [save("b", black)] * 32_766 + [save("g", gray)] * 2 + [save("w", white)] * 32_767
-    assert run(frames) == ("replaced: 1; close calls: 1", white, b"P6\n1 1\n255\n" + YELLOW)
+    assert run(frames) == (
+        "replaced: 1; close calls: 1", marked(white), marked(b"P6\n1 1\n255\n" + YELLOW)
+    )

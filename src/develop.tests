@@ -2,7 +2,7 @@ import io
 import system { FakeDisk }
 import ./model { plain_stack }
 import ./policy { ChoiceRule, Mode }
-import ./scenes { Few, Shoot, ppm_file }
+import ./scenes { Few, Shoot, output_file, ppm_file }
 
 with Fs, Disk, FileInfo, FileControl = FakeDisk.new()
 
@@ -45,8 +45,8 @@ test "strips that end inside a row give the model's files" (
 
   expected = plain_stack(scene, policy)
   expect develop(frames, policy, pixels, "out", "map") == expected.counts
-  expect io.read("out") == ppm_file(scene.format, expected.picture)
-  expect io.read("map") == ppm_file(Format { ..scene.format, max_value: 255 }, expected.map)
+  expect io.read("out") == output_file(scene.format, expected.picture)
+  expect io.read("map") == output_file(Format { ..scene.format, max_value: 255 }, expected.map)
 }
 
 test "nothing is saved if an open frame was replaced during the run" {
@@ -58,7 +58,9 @@ test "nothing is saved if an open frame was replaced during the run" {
   expect io.list_names(".") == ["frame"]
 }
 
-fn tall_file(row: Str) -> List<u8> { concat(["P6\n1 4\n255\n", row.repeat(4)]) }
+fn tall_file(row: Str) -> List<u8> {
+  concat(["P6\n# made by empty-square\n1 4\n255\n", row.repeat(4)])
+}
 
 // Replaces two old outputs in four strips, with a sync after each. Returns true if that succeeds.
 fn develop_with_syncs(frames: Frames) -> Bool {
@@ -119,14 +121,14 @@ fn develop_as_usual(frames: Frames) {
 
 test "a disk that has room for just one output leaves both old ones" {
   frames = open_beside_old_outputs()
-  Fs.free_bytes = 30
+  Fs.free_bytes = tall_file("rgb").size + 7
   expect develop_as_usual(frames) fails io.Error { reason: :full, .. }
   expect io.read("out") == "old".bytes and io.read("map") == "old".bytes
 }
 
 test "however little room there is, both outputs are replaced or neither is" {
   frames = open_beside_old_outputs()
-  room = each(0..50)
+  room = each(0..100)
   Fs.free_bytes = room
   if room >= 2 * tall_file("rgb").size {
     develop_as_usual(frames)

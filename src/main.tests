@@ -6,7 +6,7 @@ import server/scenarios {
 import ./color { Color }
 import ./model { plain_stack }
 import ./ppm { Format }
-import ./scenes { Low, Scene, Shoot, ppm_file, rgb }
+import ./scenes { Low, Scene, Shoot, output_file, ppm_file, rgb }
 
 // Three frames of two pixels. Someone passes the first pixel once, and the second is never still.
 fn with_square(scene: fn()) {
@@ -18,7 +18,9 @@ fn with_square(scene: fn()) {
   })
 }
 
-fn two_pixels(raster: [u8]) -> List<u8> { concat(["P6\n2 1\n255\n", raster]) }
+fn two_pixels(raster: [u8]) -> List<u8> {
+  concat(["P6\n# made by empty-square\n2 1\n255\n", raster])
+}
 
 // Returns the files' names.
 fn write_frames(scene: Scene) -> List<Text> {
@@ -69,8 +71,8 @@ fn expect_stacked(rows: [Str], options: Str, report: Str, picture: [Color], map:
     names = List.filled_by(rows.size, index => "f{index}")
     expect run_command("{names.join(" ")} -o out -m map {options}")
       == CommandResult { stdout: report }
-    expect read_file_bytes("out") == ppm_file(format, picture)
-    expect read_file_bytes("map") == ppm_file(format, map)
+    expect read_file_bytes("out") == output_file(format, picture)
+    expect read_file_bytes("map") == output_file(format, map)
   })
 }
 
@@ -185,8 +187,8 @@ fn expect_trial(files: [Text], options: Str, report: Str, picture: [Color], map:
     for given in [names, names.reversed()] {
       expect run_command("{given.join(" ")} -o out.ppm -m map.ppm {options}")
         == CommandResult { stdout: report }
-      expect read_file_bytes("out.ppm") == ppm_file(format, picture)
-      expect read_file_bytes("map.ppm") == ppm_file(format, map)
+      expect read_file_bytes("out.ppm") == output_file(format, picture)
+      expect read_file_bytes("map.ppm") == output_file(format, map)
     }
   })
 }
@@ -272,9 +274,9 @@ test "any strip height and frame order gives the model's files" (
       :commonest => "frames agree\nreplaced: {counts.replaced}; close calls: {counts.close_calls}\n"
     })
 
-    expect read_file_bytes("out") == ppm_file(scene.format, expected.picture)
+    expect read_file_bytes("out") == output_file(scene.format, expected.picture)
     expect read_file_bytes("map")
-      == ppm_file(Format { ..scene.format, max_value: 255 }, expected.map)
+      == output_file(Format { ..scene.format, max_value: 255 }, expected.map)
   })
 }
 
@@ -309,6 +311,13 @@ test "in any frame order, a trial is an ordinary run on the frames that it uses"
 
 test "a file that's named twice takes two places in the shoot" with scenarios {
   with_square(() => expect outcome(["c", "a", "b", "a"], "--every 2") == outcome(["a", "b"], ""))
+}
+
+test "an earlier output may be a frame" with scenarios {
+  with_square(() => {
+    expect run_command("a b c -o earlier -m map").exit_code == 0
+    expect outcome(["earlier"], "").1 == two_pixels("aaaPPP")
+  })
 }
 
 test "a strip may be taller than the frames" with scenarios {

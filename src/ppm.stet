@@ -27,6 +27,9 @@ pub table Problem  | message: Str {
   extra_bytes      | "it has more bytes after its last pixel"
 }
 
+// Both outputs begin with these lines, which tell them from a photograph.
+pub const signature = "P6\n# made by empty-square\n"
+
 const digits = ascii_set("0123456789")
 const whitespace = ascii_set(" \t\n\u{b}\u{c}\r")
 
@@ -54,7 +57,7 @@ pub fn Format.depth(self) -> Depth {
   if @max_value <= 255 { :one_byte } else { :two_bytes }
 }
 
-pub fn Format.header_text(self) -> Text { "P6\n{@width} {@height}\n{@max_value}\n" }
+pub fn Format.header_text(self) -> Text { "{signature}{@width} {@height}\n{@max_value}\n" }
 
 // Returns true if no value in these pixels is above the maximum.
 pub simd fn Format.allows_values(self, pixels: [u8]) -> Bool {

@@ -99,6 +99,11 @@ pub fn ppm_file(format: Format, pixels: [Color], comment: Str = "") -> List<u8> 
   concat([header, raster(pixels, format.max_value)])
 }
 
+// A whole picture or map, as the program saves it.
+pub fn output_file(format: Format, pixels: [Color]) -> List<u8> {
+  ppm_file(format, pixels, "# made by empty-square\n")
+}
+
 // The whole scene, as one strip.
 pub fn Scene.strip(self) -> Strip {
   var strip = Strip.new(@frames.size, @format.width * @format.height, @format.depth())

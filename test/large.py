@@ -3,7 +3,6 @@
 
 It takes a few seconds on an optimized build, and far longer on a development build.
 """
-import filecmp
 import os
 import resource
 import subprocess
@@ -20,6 +19,17 @@ def run(frames, *options):
     return os.waitstatus_to_exitcode(status), usage.ru_maxrss // 1024
 
 
+def picture_is(frame):
+    """Reads a piece at a time, since this script's peak memory would count as the next run's."""
+    with open("out", "rb") as out, open(frame, "rb") as file:
+        if out.readline() != file.readline() or out.readline() != b"# made by empty-square\n":
+            return False
+        while piece := file.read(1 << 20):
+            if out.read(1 << 20) != piece:
+                return False
+        return not out.read(1)
+
+
 # There are far more frames than the program may have open.
 resource.setrlimit(resource.RLIMIT_NOFILE, (64, 64))
 
@@ -27,7 +37,7 @@ resource.setrlimit(resource.RLIMIT_NOFILE, (64, 64))
 subprocess.run([sys.executable, SHOOT, ".", "2", "6000", "4000"], check=True)
 code, megabytes = run(["frame-000.ppm"] * 75 + ["empty.ppm"] * 151 + ["frame-001.ppm"] * 74)
 assert code == 0
-assert filecmp.cmp("out", "empty.ppm", shallow=False)
+assert picture_is("empty.ppm")
 assert megabytes < 100, megabytes
 
 # Where both frames have someone, no color has a majority. slow/crowd.py has a far denser crowd.
@@ -41,7 +51,7 @@ for name, value in ("w", b"\xff"), ("b", b"\0"):
         file.write(b"P6\n20 2\n65535\n" + value * 240)
 
 assert run(["b"] * 32767 + ["w"] * 32768)[0] == 0
-assert filecmp.cmp("out", "w", shallow=False)
+assert picture_is("w")
 assert run(["w"] * 65536)[0] == 2
 
 # A trial finds its frames among the most that can be given, and the limit counts the rest too.
@@ -49,5 +59,5 @@ names = [str(number) for number in range(65535, 0, -1)]
 for number in range(1, 65536, 1000):
     os.link("w", str(number))
 assert run(names, "--every", "1000", "--min-agreeing", "66")[0] == 0
-assert filecmp.cmp("out", "w", shallow=False)
+assert picture_is("w")
 assert run(names + ["65536"], "--every", "1000")[0] == 2

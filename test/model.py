@@ -11,6 +11,7 @@ import subprocess
 
 WIDTH, HEIGHT = 45, 3
 RED, YELLOW = (255, 0, 0), (255, 255, 0)
+MADE_BY = b"# made by empty-square\n"
 
 # Some of the frames stay open, and the rest are opened for each read.
 resource.setrlimit(resource.RLIMIT_NOFILE, (128, 128))
@@ -107,10 +108,10 @@ def report(marks, replaced, frames, rule):
     return text
 
 
-def ppm(pixels, top):
+def ppm(pixels, top, comment=b""):
     size = 2 if top > 255 else 1
     raster = b"".join(value.to_bytes(size, "big") for color in pixels for value in color)
-    return b"P6\n%d %d\n%d\n" % (WIDTH, HEIGHT, top) + raster
+    return b"P6\n%s%d %d\n%d\n" % (comment, WIDTH, HEIGHT, top) + raster
 
 
 rng = random.Random(1)
@@ -132,5 +133,5 @@ for top in 127, 255, 4095, 65535:
             picture, marks, replaced = zip(*pixels)
             assert printed == report(marks, replaced, count, rule), (top, count, options)
             with open("out", "rb") as out, open("map", "rb") as saved_map:
-                assert out.read() == ppm(picture, top), (top, count, options)
-                assert saved_map.read() == ppm(marks, 255), (top, count, options)
+                assert out.read() == ppm(picture, top, MADE_BY), (top, count, options)
+                assert saved_map.read() == ppm(marks, 255, MADE_BY), (top, count, options)

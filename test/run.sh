@@ -23,8 +23,8 @@ printf 'P6 2 1 255\n~0~PPP' > b.ppm
 printf 'P6 2 1 255\neeezzz' > c.ppm
 expect_exit 0 "$PROGRAM" a.ppm b.ppm c.ppm --out clean.ppm --map map.ppm
 expect_text out 'flagged 1 of 2 pixels'
-printf 'P6\n2 1\n255\naaaPPP' | cmp - clean.ppm
-printf 'P6\n2 1\n255\nUUU\377\0\0' | cmp - map.ppm
+printf 'P6\n# made by empty-square\n2 1\n255\naaaPPP' | cmp - clean.ppm
+printf 'P6\n# made by empty-square\n2 1\n255\nUUU\377\0\0' | cmp - map.ppm
 
 # An output that isn't wanted can be thrown away, but no other device can be one.
 expect_exit 0 "$PROGRAM" a.ppm b.ppm c.ppm --out alone.ppm --map /dev/null
@@ -61,7 +61,7 @@ expect_exit 1 "$PROGRAM" pipe.ppm --out clean.ppm --map map.ppm
 
 # A trial doesn't open the frames that it skips.
 expect_exit 0 "$PROGRAM" pipe.ppm missing.ppm a.ppm --every 3 --out clean.ppm --map map.ppm
-printf 'P6\n2 1\n255\naaa000' | cmp - clean.ppm
+printf 'P6\n# made by empty-square\n2 1\n255\naaa000' | cmp - clean.ppm
 
 expect_exit 0 "$PROGRAM" --help
 expect_text out usage

@@ -17,7 +17,8 @@ FLAG = (255, 0, 0)
 def load(path):
     """Returns a file's pixels, in levels out of 255."""
     with open(path, "rb") as file:
-        _, _, max_value, raster = file.read().split(b"\n", 3)
+        contents = file.read().removeprefix(b"P6\n").removeprefix(b"# made by empty-square\n")
+    _, max_value, raster = contents.split(b"\n", 2)
     values = raster if max_value == b"255" else raster[0::2]
     return list(zip(values[0::3], values[1::3], values[2::3]))
 

@@ -21,6 +21,8 @@
    more than half agreed, the picture's pixel is the same.
 9. A trial with `--every` gives exactly the picture, map and report of an ordinary run on just the
    frames that it uses.
+10. A binary PPM that's there when a run starts is never replaced, whether I list it as a frame or
+    not, unless it begins with the lines `P6` and `# made by empty-square`.
 
 ## Other rules
 - "Raw frames" are uncompressed pictures in binary PPM. A camera's own raw format isn't read.
@@ -63,8 +65,10 @@
   One that's rewritten in place with its size kept and its time put back isn't noticed, and a chmod
   or a new hard link doesn't count as a change.
 - An output that's also a frame or the other output is refused, as is a `--min-agreeing` above the
-  number of frames used. Any other file with an output's name is replaced. One output may be
-  /dev/null.
+  number of frames used. One output may be /dev/null. An earlier output may be listed as a frame.
+- An output's file is only judged by how it begins, and only when the run starts. One that begins with
+  `P6` but not with both lines, each ending in just a line feed, is refused even if it's damaged. Any
+  other file is replaced, even a JPEG, or an output that was retouched and kept those lines.
 - Two new names that turn out to be one file, through a dangling link or on a disk that ignores case,
   are only refused at the end. That file is left, and holds the picture.
 - The report is printed after the outputs are saved. If it can't be, they stay, and the exit

@@ -8,6 +8,7 @@ import system
 import ./develop { StripRows, develop, strip_pixels }
 import ./frames { BadFrame, Frames, room_for_open_files }
 import ./policy { ChoiceRule, Mode, Policy }
+import ./ppm { signature }
 import ./strip { FrameCount }
 import ./trial { Step, used_frames }
 
@@ -74,6 +75,19 @@ fn refuse_overwriting(options: Options) {
   }
 }
 
+// Keeps a frame that isn't listed, as when `-o frame-*.ppm` makes the first one an output.
+fn refuse_unmarked_picture(output: cli.File) {
+  // Reading a pipe or a device could wait forever, and a save doesn't replace those.
+  if io.stat(output.path())?.kind is not some(:file) { return }
+
+  var start = List.filled(signature.size, u8(0))
+  size = io.open(output.path()).read_at(0, edit start)
+  if start[..size].starts_with("P6") and not start[..size].starts_with(signature) {
+    problem: LogLine = "{output.text()} would be replaced, but isn't marked as made by empty-square"
+    fail cli.invalid("empty-square", "{problem}: delete it, or choose another name")
+  }
+}
+
 fn refuse_one_output(out: Path, map: Path) {
   if io.is_same_file(out, map) or io.is_within(out, map) {
     fail cli.invalid("empty-square", "--out and --map are the same file")
@@ -110,6 +124,8 @@ fn run(options: Options) {
   }
 
   refuse_overwriting(options)
+  refuse_unmarked_picture(options.out)
+  refuse_unmarked_picture(options.map)
   paths = used_frames(options.frames, options.step).map(file => file.path())
   frames = Frames.open(paths, room_for_open_files())
   min_agreeing = options.min_agreeing else options.choose.usual_min_agreeing(frames.count)

@@ -1,4 +1,5 @@
 // These tests run the real main on a simulated machine.
+import file_details
 import random
 import server/scenarios {
   CommandResult, check_all_or_nothing, check_concurrent, read_file_bytes, run_command, write_file,
@@ -388,13 +389,62 @@ test "a frame that takes the place of a forgotten output's name is kept" with sc
     write_file("out.ppm", earlier)
     expect run_command("{outputs} {names.join(" ")}") == CommandResult {
       exit_code: 2,
-      stderr: "empty-square: frame-01.ppm would be replaced, but isn't marked as made by "
+      stderr: "empty-square: \"frame-01.ppm\" would be replaced, but isn't marked as made by "
         + "empty-square: delete it, or choose another name (see --help)\n",
     }
 
     expect read_file_bytes("frame-01.ppm") == "P6\n1 1\n255\nxxx".bytes
     expect read_file_bytes("out.ppm") == earlier.bytes and read_file_bytes("map.ppm") is none
   })
+}
+
+test "a binary PPM is only replaced if it begins with both lines in full" with scenarios {
+  (contents, is_kept) = each(
+    ("P6\n2 1\n255\naaaPPP", true),  // an earlier version's output
+    ("P6", true),
+    ("P6\n# made by empty-square", true),
+    ("P6\n# made by empty-squares\n1 1\n255\nrgb", true),
+    ("P6 # made by empty-square\n1 1\n255\nrgb", true),
+    ("P6\r\n# made by empty-square\r\n1 1\n255\nrgb", true),
+    ("P6\n# retouched\n# made by empty-square\n1 1\n255\nrgb", true),
+    ("P6\n# made by empty-square\n", false),
+    ("P6\n# made by empty-square\n1 1\n255\nrgb", false),
+    ("", false),
+    ("P", false),
+    ("P5\n1 1\n255\nv", false),
+  )
+
+  outputs = each("-o old -m new", "-o new -m old")
+  with_square(() => {
+    write_file("old", contents)
+    result = run_command("a b c {outputs}")
+    if is_kept {
+      expect result.exit_code == 2 and result.stderr.starts_with(`empty-square: "old" would be`)
+      expect read_file_bytes("old") == contents.bytes and read_file_bytes("new") is none
+    } else {
+      expect result.exit_code == 0 and read_file_bytes("old") != contents.bytes
+    }
+  })
+}
+
+test "an output that may be written but not read fails the run, and is kept" with scenarios {
+  outputs = each("-o c -m new", "-o new -m c")
+  with_square(() => {
+    file_details.chmod("c", 0o200)
+    expect run_command("a b {outputs}")
+      == CommandResult { exit_code: 1, stderr: "empty-square: \"c\": access is denied\n" }
+    file_details.chmod("c", 0o600)
+    expect read_file_bytes("c") == "P6 2 1 255\neeezzz".bytes and read_file_bytes("new") is none
+  })
+}
+
+test "a second run replaces the first one's outputs" with scenarios {
+  (options, report, mark) = each(
+    ("", "flagged 1 of 1 pixels, where fewer than 2 of 3 frames agree\n", red),
+    ("--tolerance 40", "flagged 0 of 1 pixels, where fewer than 2 of 3 frames agree\n", gray(0)),
+  )
+
+  expect_trial(gray_frames("xP("), options, report, [gray(80)], [mark])
 }
 
 test "damage that's found in the last strip leaves the old outputs" with scenarios {

@@ -45,7 +45,10 @@ for link in soft.ppm hard.ppm; do
   expect_text err 'both a frame and an output'
   expect_exit 2 "$PROGRAM" 1.ppm a.ppm --every 2 --out "$link" --map map.ppm
   expect_text err 'both a frame and an output'
+  expect_exit 2 "$PROGRAM" b.ppm --out "$link" --map map.ppm
+  expect_text err "\"$link\" would be replaced"
 done
+printf 'P6 2 1 255\naaa000' | cmp - a.ppm
 
 # The map mustn't be lost in silence when the picture's name leads to it.
 ln -s new-map.ppm dangling.ppm
@@ -58,6 +61,7 @@ expect_text err 'folder'
 # A pipe can't be read in strips, and mustn't make the program wait for a writer.
 mkfifo pipe.ppm
 expect_exit 1 "$PROGRAM" pipe.ppm --out clean.ppm --map map.ppm
+expect_exit 1 "$PROGRAM" a.ppm --out pipe.ppm --map map.ppm
 
 # A trial doesn't open the frames that it skips.
 expect_exit 0 "$PROGRAM" pipe.ppm missing.ppm a.ppm --every 3 --out clean.ppm --map map.ppm

@@ -314,6 +314,18 @@ test "a file that's named twice takes two places in the shoot" with scenarios {
   with_square(() => expect outcome(["c", "a", "b", "a"], "--every 2") == outcome(["a", "b"], ""))
 }
 
+test "a frame that's listed twice is a mistake in the command line" with scenarios {
+  scenarios.run(main, autostart: false, () => {
+    names = write_shoot(gray_frames("ddd(("))
+    expect run_command("{names.join(" ")} frame-04.ppm -o out -m map") == CommandResult {
+      exit_code: 2,
+      stderr: "empty-square: \"frame-04.ppm\" is listed twice (see --help)\n",
+    }
+
+    expect read_file_bytes("out") is none and read_file_bytes("map") is none
+  })
+}
+
 test "an earlier output may be a frame" with scenarios {
   with_square(() => {
     expect run_command("a b c -o earlier -m map").exit_code == 0

@@ -103,6 +103,9 @@ fn run(options: Options) {
   claim before develop(_, _, _, out, map, _) { is_safe_to_replace(out) and is_safe_to_replace(map) }
   claim before develop(_, _, _, _, _, _) { not develop called }
 
+  // No name is listed twice, even among those that a trial skips.
+  claim before develop(_, _, _, _, _, _) { options.frames.all_distinct(frame => frame.text()) }
+
   // The frames, the outputs and the policy are those of the command line.
   claim before develop(frames, policy, _, out, map, _) {
     used = used_frames(options.frames, options.step)

@@ -50,8 +50,8 @@
 - A flagged pixel still gets its median or mean in the picture, and flags don't change the exit code.
 - The map's gray is the share of frames that disagree, out of 255, rounded up.
 - A run takes up to 65,535 frames, which is what its 32-bit sums hold. That counts those that
-  `--every` skips, and a file that's named twice counts twice. If the frames that are used come to
-  over 2^56 bytes in all, they're refused as too large.
+  `--every` skips. If the frames that are used come to over 2^56 bytes in all, they're refused as
+  too large.
 - `--every N` uses the shoot's first frame and every Nth after it, for any N from 1 to 2^63 - 1. The
   shoot's order is that of the names as they're typed, folders included, and not their order on the
   command line. A run of digits counts as a number, so frame-9 is before frame-10. All else goes

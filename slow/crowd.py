@@ -25,10 +25,14 @@ def marked(contents):
     return b"P6\n# made by empty-square\n" + contents.removeprefix(b"P6\n")
 
 
-def save(name, contents):
+def save(name, contents, count):
+    """Saves one file, and returns that many names for it."""
     with open(name, "wb") as file:
         file.write(contents)
-    return name
+    names = [f"{name}-{index}" for index in range(count)]
+    for link in names:
+        os.symlink(name, link)
+    return names
 
 
 def run(frames):
@@ -46,14 +50,14 @@ with tempfile.TemporaryDirectory() as folder:
 
     # Dark coats hide the pavement in 70% of the frames, and each of them is its rival.
     empty = halves(SKY, PAVEMENT)
-    coats = [save(f"coat{index}", halves(SKY, coat)) for index, coat in enumerate(COATS)]
-    assert run([save("empty", empty)] * 90 + coats * 70) == (
+    coats = [save(f"coat{index}", halves(SKY, coat), 70) for index, coat in enumerate(COATS)]
+    assert run(sum(coats, save("empty", empty, 90))) == (
         "replaced: 12,000,000; close calls: 12,000,000", marked(empty), marked(halves(BLACK, YELLOW))
     )
 
     # White leads black by one frame, and the median is gray.
     black, gray, white = (b"P6\n1 1\n65535\n" + value * 6 for value in (b"\0", b"\x80", b"\xff"))
-    frames = [save("b", black)] * 32_766 + [save("g", gray)] * 2 + [save("w", white)] * 32_767
+    frames = save("b", black, 32_766) + save("g", gray, 2) + save("w", white, 32_767)
     assert run(frames) == (
         "replaced: 1; close calls: 1", marked(white), marked(b"P6\n1 1\n255\n" + YELLOW)
     )

@@ -40,6 +40,18 @@ Options is cli.Cli {
   step as "--every N"
 }
 
+// Patterns that overlap would give a frame two votes. Other names for one file are separate frames.
+fn refuse_repeats(frames: [cli.File]) {
+  claim succeeds == frames.all_distinct(frame => frame.text())
+
+  var seen = Set<Text>()
+  for frame in frames {
+    if not seen.add(frame.text()) {
+      fail cli.invalid("empty-square", "{frame.text()} is listed twice")
+    }
+  }
+}
+
 // The system has said that neither output is any of the frames, or the other output.
 spec fn are_apart(frames: [cli.File], out: Path, map: Path) -> Bool {
   io.is_same_file(out, map) returned false and every frame in frames {
@@ -126,6 +138,7 @@ fn run(options: Options) {
     strip_size == strip_pixels(frames.format, frames.count, options.strip_rows)
   }
 
+  refuse_repeats(options.frames)
   refuse_overwriting(options)
   refuse_unmarked_picture(options.out)
   refuse_unmarked_picture(options.map)

@@ -310,17 +310,19 @@ test "in any frame order, a trial is an ordinary run on the frames that it uses"
   })
 }
 
-test "a file that's named twice takes two places in the shoot" with scenarios {
-  with_square(() => expect outcome(["c", "a", "b", "a"], "--every 2") == outcome(["a", "b"], ""))
+test "a file with two names takes two places in the shoot" with scenarios {
+  with_square(() => expect outcome(["c", "a", "b", "./a"], "--every 2") == outcome(["a", "b"], ""))
 }
 
-test "a frame that's listed twice is a mistake in the command line" with scenarios {
+test "a frame that's listed twice is a mistake, even if a trial skips it" with scenarios {
+  step = each(1, 6)
   scenarios.run(main, autostart: false, () => {
     names = write_shoot(gray_frames("ddd(("))
-    expect run_command("{names.join(" ")} frame-04.ppm -o out -m map") == CommandResult {
-      exit_code: 2,
-      stderr: "empty-square: \"frame-04.ppm\" is listed twice (see --help)\n",
-    }
+    expect run_command("{names.join(" ")} frame-04.ppm -o out -m map --every {step}")
+      == CommandResult {
+        exit_code: 2,
+        stderr: "empty-square: \"frame-04.ppm\" is listed twice (see --help)\n",
+      }
 
     expect read_file_bytes("out") is none and read_file_bytes("map") is none
   })

@@ -3,12 +3,14 @@
 
 It takes a few seconds on an optimized build, and far longer on a development build.
 """
+import itertools
 import os
 import resource
 import subprocess
 import sys
 
 SHOOT = os.path.join(os.path.dirname(os.path.abspath(__file__)), "..", "demo", "shoot.py")
+link_names = map(str, itertools.count(1))
 
 
 def run(frames, *options):
@@ -17,6 +19,14 @@ def run(frames, *options):
     process = subprocess.Popen(command, env={**os.environ, "STET_CORES": "4"})
     _, status, usage = os.wait4(process.pid, 0)
     return os.waitstatus_to_exitcode(status), usage.ru_maxrss // 1024
+
+
+def links(frame, count):
+    """Returns that many new names for a frame, which are the next numbers."""
+    names = list(itertools.islice(link_names, count))
+    for name in names:
+        os.symlink(frame, name)
+    return names
 
 
 def picture_is(frame):
@@ -33,15 +43,16 @@ def picture_is(frame):
 # There are far more frames than the program may have open.
 resource.setrlimit(resource.RLIMIT_NOFILE, (64, 64))
 
-# Naming three files many times makes 21 GB to read, with little on disk. Just over half are empty.
+# Linking to three files many times makes 21 GB to read, with little on disk. Just over half are empty.
 subprocess.run([sys.executable, SHOOT, ".", "2", "6000", "4000"], check=True)
-code, megabytes = run(["frame-000.ppm"] * 75 + ["empty.ppm"] * 151 + ["frame-001.ppm"] * 74)
+quiet = links("frame-000.ppm", 75) + links("empty.ppm", 151) + links("frame-001.ppm", 74)
+code, megabytes = run(quiet)
 assert code == 0
 assert picture_is("empty.ppm")
 assert megabytes < 100, megabytes
 
 # Where both frames have someone, no color has a majority. slow/crowd.py has a far denser crowd.
-crowded = ["frame-000.ppm"] * 90 + ["empty.ppm"] * 120 + ["frame-001.ppm"] * 90
+crowded = links("frame-000.ppm", 90) + links("empty.ppm", 120) + links("frame-001.ppm", 90)
 code, megabytes = run(crowded, "--choose", "commonest")
 assert code == 0
 assert megabytes < 100, megabytes
@@ -50,14 +61,15 @@ for name, value in ("w", b"\xff"), ("b", b"\0"):
     with open(name, "wb") as file:
         file.write(b"P6\n20 2\n65535\n" + value * 240)
 
-assert run(["b"] * 32767 + ["w"] * 32768)[0] == 0
+most = links("b", 32767) + links("w", 32768)
+assert run(most)[0] == 0
 assert picture_is("w")
-assert run(["w"] * 65536)[0] == 2
+assert run(most + ["w"])[0] == 2
+assert run(most[:-1] + most[:1])[0] == 2
 
 # A trial finds its frames among the most that can be given, and the limit counts the rest too.
-names = [str(number) for number in range(65535, 0, -1)]
-for number in range(1, 65536, 1000):
-    os.link("w", str(number))
+open("damaged", "wb").close()
+names = [links("damaged" if index % 1000 else "w", 1)[0] for index in range(65535)][::-1]
 assert run(names, "--every", "1000", "--min-agreeing", "66")[0] == 0
 assert picture_is("w")
-assert run(names + ["65536"], "--every", "1000")[0] == 2
+assert run(names + ["w"], "--every", "1000")[0] == 2

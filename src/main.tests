@@ -140,6 +140,13 @@ test "neither a majority nor a pixel where nothing agrees is replaced" with scen
   expect_stacked(rows, "--choose commonest", report, [gray(40), gray(77)], [gray(102), red])
 }
 
+test "with few frames, commonest still flags a pixel where no two agree" with scenarios {
+  rows = ["(((ddd", "<<<ddd", "PPP(((", "dddFFF"]
+  report = "flagged 1 of 2 pixels, where fewer than 2 of 4 frames agree\n"
+    + "replaced: 1; close calls: 1\n"
+  expect_stacked(rows, "--choose commonest", report, [gray(60), gray(100)], [red, yellow])
+}
+
 test "a rival is more than twice the tolerance away" with scenarios {
   rows = ["HHH(((", "(((III", "HHH(((", "(((III", "HHH(((", "(((III"]
   report = "flagged 0 of 2 pixels, where fewer than 2 of 6 frames agree\n"

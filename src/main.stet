@@ -138,6 +138,12 @@ fn run(options: Options) {
     strip_size == strip_pixels(frames.format, frames.count, options.strip_rows)
   }
 
+  // Unless the user asks for that, one frame of several is never enough to trust a pixel. So by
+  // rules.no_agreement_is_flagged, a pixel where no two agree is red.
+  claim before develop(frames, policy, _, _, _, _) {
+    policy.min_agreeing >= 2 or frames.count == 1 or options.min_agreeing is some(1)
+  }
+
   refuse_repeats(options.frames)
   refuse_overwriting(options)
   refuse_unmarked_picture(options.out)

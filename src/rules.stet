@@ -239,6 +239,27 @@ pub proof fn flags_are_for_too_few(samples: [Color], policy: Policy, top: u16) {
     == (agreeing < policy.min_agreeing)
 }
 
+// A pixel where no two frames agree is red, unless one frame is enough.
+pub proof fn no_agreement_is_flagged(samples: [Color], policy: Policy, top: u16) {
+  spec tolerance = tolerance_of(policy, top)
+
+  require samples.size > 0, policy.min_agreeing >= 2
+  require every i in 0..samples.size {
+    every j in 0..i { not agrees(samples[i], samples[j], tolerance) }
+  }
+
+  claim map_pixel(samples, policy, top) == Color { red: 255, green: 0, blue: 0 }
+
+  some_sample_agrees(samples, policy, top)
+  color = chosen(samples, policy, top)
+  if samples.find(color) is some(at) {
+    count_range(samples[..at], sample => agrees(sample, color, tolerance))
+    count_range(samples[at + 1..], sample => agrees(sample, color, tolerance))
+    prove samples == samples[..at] + [color] + samples[at + 1..]
+    prove samples.count(sample => agrees(sample, color, tolerance)) <= 1
+  }
+}
+
 // Yellow is only for close calls, so it's never mistaken for a shade of gray.
 pub proof fn yellow_is_for_close_calls(samples: [Color], policy: Policy, top: u16) {
   claim (map_pixel(samples, policy, top) == Color { red: 255, green: 255, blue: 0 })

@@ -23,6 +23,7 @@
    frames that it uses.
 10. A binary PPM that's there when a run starts is never replaced, whether I list it as a frame or
     not, unless it begins with the lines `P6` and `# made by empty-square`.
+11. Unless I ask for `--min-agreeing 1` or use one frame, a pixel where no two frames agree is red.
 
 ## Other rules
 - "Raw frames" are uncompressed pictures in binary PPM. A camera's own raw format isn't read.
@@ -39,7 +40,8 @@
   The candidate is the median of the samples that agree with the leader, with no stand-in. It
   replaces the choice only if strictly more samples agree with it. The mean and the map go by the
   samples that agree with the final choice.
-- With `commonest`, `--min-agreeing` defaults to more than a fifth of the frames: 41 of 200.
+- With `commonest`, `--min-agreeing` defaults to more than a fifth of the frames, and at least 2: 41
+  of 200, and 2 of 4. With just one frame it's 1.
 - With `commonest`, a pixel that isn't red is a close call, in yellow, if no more than half of the
   frames agree with its final choice and it has a rival. Only the samples that are more than twice
   the rounded tolerance from that choice in some channel take part. One of them is a rival if those

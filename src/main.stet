@@ -20,7 +20,8 @@ data Options {
   mode: Mode = :median,  // keep the chosen sample, or average those that agree with it
   choose: ChoiceRule = :middle,  // commonest sees through a denser crowd, but is slower
   tolerance: u8 = 16,  // how far a channel may differ and still agree, out of 255
-  // flag a pixel if fewer frames agree (default: more than half, or than a fifth with commonest)
+  // flag a pixel if fewer frames agree (default: more than half, or with commonest, more than a
+  // fifth and at least 2)
   min_agreeing: FrameCount?,
   strip_rows: StripRows?,  // rows of each frame that a core reads at a time (default: 48 KB)
   step: Step = 1,          // for a trial, use the first frame by name and every Nth after it
@@ -129,8 +130,10 @@ fn run(options: Options) {
       and policy.tolerance == options.tolerance
       and policy.choose == options.choose
       and policy.min_agreeing
-        == (options.min_agreeing
-          else frames.count / (if options.choose is :middle { 2 } else { 5 }) + 1)
+        == (options.min_agreeing else max(
+          frames.count / (if options.choose is :middle { 2 } else { 5 }) + 1,
+          min(frames.count, 2),
+        ))
   }
 
   // So is the height of a strip, which is what limits the memory.

@@ -122,7 +122,7 @@ test "a red pixel is no close call, but counts as replaced" with scenarios {
 }
 
 test "a coat of middle brightness gives way to the mean of two grays" with scenarios {
-  report = "flagged 0 of 1 pixels, where fewer than 1 of 3 frames agree\n"
+  report = "flagged 0 of 1 pixels, where fewer than 2 of 3 frames agree\n"
     + "replaced: 1; close calls: 0\n"
   expect_stacked(
     ["hhh", "~_e", "ddd"],
@@ -145,6 +145,17 @@ test "with few frames, commonest still flags a pixel where no two agree" with sc
   report = "flagged 1 of 2 pixels, where fewer than 2 of 4 frames agree\n"
     + "replaced: 1; close calls: 1\n"
   expect_stacked(rows, "--choose commonest", report, [gray(60), gray(100)], [red, yellow])
+}
+
+test "one frame is only enough for commonest if that's asked for, or it's alone" with scenarios {
+  (options, flags, pixel, mark) = each(
+    ("", "1 of 1 pixels, where fewer than 2 of 3", gray(100), red),
+    ("--min-agreeing 1", "0 of 1 pixels, where fewer than 1 of 3", gray(100), gray(170)),
+    ("--every 3", "0 of 1 pixels, where fewer than 1 of 1", gray(120), gray(0)),
+  )
+
+  report = "flagged {flags} frames agree\nreplaced: 0; close calls: 0\n"
+  expect_trial(gray_frames("xdP"), "--choose commonest {options}", report, [pixel], [mark])
 }
 
 test "a rival is more than twice the tolerance away" with scenarios {
@@ -267,7 +278,8 @@ test "any strip height and frame order gives the model's files" (
   strip_rows: Low?,
 ) with scenarios {
   scene = shoot.scene()
-  min_agreeing = shoot.frames / (if choose is :middle { 2 } else { 5 }) + 1
+  share = shoot.frames / (if choose is :middle { 2 } else { 5 }) + 1
+  min_agreeing = if shoot.frames > 1 { max(share, 2) } else { 1 }
   expected = plain_stack(scene, Policy { mode, tolerance: 16, min_agreeing, choose })
   counts = expected.counts
   height = if strip_rows is some(rows) { "--strip-rows {rows}" } else { "" }

@@ -32,11 +32,12 @@ pub fn majority(frames: FrameCount) -> FrameCount {
   frames / 2 + 1
 }
 
-// How many frames have to agree, unless the user says otherwise.
+// How many frames have to agree, unless the user says otherwise. A sample always agrees with
+// itself, so 1 would flag nothing.
 pub fn ChoiceRule.usual_min_agreeing(self, frames: FrameCount) -> FrameCount {
   match self {
     :middle => majority(frames)
-    :commonest => frames / 5 + 1
+    :commonest => if frames == 1 { 1 } else { max(frames / 5 + 1, 2) }
   }
 }
 

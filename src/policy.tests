@@ -5,9 +5,10 @@ test majority {
   300 => 151
 }
 
-test "the commonest color usually needs more than a fifth of the frames" {
-  expect [1, 4, 5, 199, 200].map(frames => ChoiceRule.commonest.usual_min_agreeing(frames))
-    == [1, 1, 2, 40, 41]
+test "the commonest color usually needs more than a fifth of the frames, and at least 2" {
+  expect [1, 2, 4, 5, 9, 10, 199, 200].map(
+    frames => ChoiceRule.commonest.usual_min_agreeing(frames)
+  ) == [1, 2, 2, 2, 2, 3, 40, 41]
 }
 
 test "the tolerance scales with the frames' depth" {

@@ -78,7 +78,9 @@ def has_rival(samples, color, tolerance):
 
 
 def fewest_agreeing(frames, rule):
-    return frames // (5 if rule == "commonest" else 2) + 1
+    if rule == "commonest" and frames > 1:
+        return max(frames // 5 + 1, 2)
+    return frames // 2 + 1
 
 
 def stack(samples, top, levels, mode, rule):

@@ -252,6 +252,19 @@ test "a skipped frame may be damaged or of another size" with scenarios {
   expect_trial(files, "--every 3", report, [gray(50), gray(90)], [gray(0), red])
 }
 
+test "a name that leads to nothing fails a trial that would skip it" with scenarios {
+  name = each("mean", "more-*.ppm")
+  scenarios.run(main, autostart: false, () => {
+    names = write_shoot(gray_frames("xP("))
+    expect run_command("{names.join(" ")} -o out -m map --every 2 {name}") == CommandResult {
+      exit_code: 1,
+      stderr: "empty-square: \"{name}\": no such file or folder\n",
+    }
+
+    expect read_file_bytes("out") is none and read_file_bytes("map") is none
+  })
+}
+
 test "a bad step, or more to agree than are used, is a mistake in the command line" with scenarios {
   (options, message) = each(
     ("--every 2 --min-agreeing 4", "--min-agreeing is more than the number of frames that --every"),

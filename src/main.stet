@@ -119,6 +119,12 @@ fn run(options: Options) {
   // No name is listed twice, even among those that a trial skips.
   claim before develop(_, _, _, _, _, _) { options.frames.all_distinct(frame => frame.text()) }
 
+  // Every name leads to something. Either all of the frames were opened, or each was looked up.
+  claim before develop(frames, _, _, _, _, _) {
+    frames.count == options.frames.size
+      or every frame in options.frames { io.stat(frame.path()) returned some(_) }
+  }
+
   // The frames, the outputs and the policy are those of the command line.
   claim before develop(frames, policy, _, out, map, _) {
     used = used_frames(options.frames, options.step)

@@ -60,8 +60,9 @@
   byte by byte, as do names that differ only in leading zeros.
 - Majorities, the default `--min-agreeing`, the map's grays and the report go by the frames that are
   used. A `--min-agreeing` that's given isn't scaled.
-- A skipped frame isn't opened, so it may be damaged, missing or changing. It's only looked up, to
-  see that it isn't an output. If the system can't say, as for a loop of links, the run fails.
+- A skipped frame isn't opened, so it may be damaged, changing or even a folder. It's only looked up,
+  to see that it's there and isn't an output. The run fails if it's missing or a broken link, or if
+  the system can't say, as for a loop of links.
 - A frame has to be a regular file with one picture in it, and nothing after its last pixel.
 - A frame that changes during the run fails it, though that may not be noticed until the end.
   One that's rewritten in place with its size kept and its time put back isn't noticed, and a chmod

@@ -53,6 +53,13 @@ fn refuse_repeats(frames: [cli.File]) {
   }
 }
 
+// A trial doesn't open the frames that it skips, so a stray word could pass for one of those.
+fn refuse_missing(frames: [cli.File]) {
+  for frame in frames {
+    if io.stat(frame.path()) is none { fail io.error(frame.path(), :missing) }
+  }
+}
+
 // The system has said that neither output is any of the frames, or the other output.
 spec fn are_apart(frames: [cli.File], out: Path, map: Path) -> Bool {
   io.is_same_file(out, map) returned false and every frame in frames {
@@ -157,6 +164,7 @@ fn run(options: Options) {
   refuse_overwriting(options)
   refuse_unmarked_picture(options.out)
   refuse_unmarked_picture(options.map)
+  if options.step > 1 { refuse_missing(options.frames) }
   paths = used_frames(options.frames, options.step).map(file => file.path())
   frames = Frames.open(paths, room_for_open_files())
   min_agreeing = options.min_agreeing else options.choose.usual_min_agreeing(frames.count)

@@ -63,8 +63,14 @@ mkfifo pipe.ppm
 expect_exit 1 "$PROGRAM" pipe.ppm --out clean.ppm --map map.ppm
 expect_exit 1 "$PROGRAM" a.ppm --out pipe.ppm --map map.ppm
 
-# A trial doesn't open the frames that it skips.
-expect_exit 0 "$PROGRAM" pipe.ppm missing.ppm a.ppm --every 3 --out clean.ppm --map map.ppm
+# A trial doesn't open the frames that it skips, but their names have to lead to something.
+ln -s missing.ppm broken.ppm
+for name in missing.ppm broken.ppm; do
+  expect_exit 1 "$PROGRAM" "$name" a.ppm --every 2 --out clean.ppm --map map.ppm
+  expect_text err "\"$name\": no such file or folder"
+done
+mkdir folder
+expect_exit 0 "$PROGRAM" pipe.ppm folder a.ppm --every 3 --out clean.ppm --map map.ppm
 printf 'P6\n# made by empty-square\n2 1\n255\naaa000' | cmp - clean.ppm
 
 expect_exit 0 "$PROGRAM" --help

@@ -80,5 +80,6 @@
   them leaves both old ones. The map is replaced just before the picture, so a crash or a disk error
   between the two leaves the new map beside the old picture. Two runs at once that name the same
   outputs may leave one file from each.
-- A run that's killed leaves a hidden temporary file beside each output, which the next run removes.
+- A hidden file with the exact name of an output's temporary file, such as
+  `.clean.ppm.fba0f821da74f667.saving~`, is taken for a killed run's and removed, whatever it holds.
 - A `--strip-rows` that needs more memory than there is ends the run with exit code 102.

@@ -1,10 +1,7 @@
 # Notes
 
 ## Open questions about the spec
-- Should `--every` put a shoot that's in several folders in order by folder first? It does now, which
-  suits a camera that starts a new folder and restarts its numbers. If you sort one run of numbers
-  into folders such as sunny/ and cloudy/, a trial is still spread over them all, but counts from
-  the first frame in cloudy/.
+None.
 
 ## Rules that must always hold
 1. In median mode, each pixel of my picture is a color that some frame really had there. With
@@ -55,9 +52,10 @@
   `--every` skips. If the frames that are used come to over 2^56 bytes in all, they're refused as
   too large.
 - `--every N` uses the shoot's first frame and every Nth after it, for any N from 1 to 2^63 - 1. The
-  shoot's order is that of the names as they're typed, folders included, and not their order on the
-  command line. A run of digits counts as a number, so frame-9 is before frame-10. All else goes
-  byte by byte, as do names that differ only in leading zeros.
+  shoot's order is that of the names as they're typed, so it goes folder by folder, and not their
+  order on the command line. A run of digits counts as a number, so frame-9 is before frame-10. All
+  else goes byte by byte, as do names that differ only in leading zeros.
+- An option that's given twice takes its last value.
 - Majorities, the default `--min-agreeing`, the map's grays and the report go by the frames that are
   used. A `--min-agreeing` that's given isn't scaled.
 - A skipped frame isn't opened, so it may be damaged, changing or even a folder. It's only looked up,

@@ -253,9 +253,11 @@ pub proof fn no_agreement_is_flagged(samples: [Color], policy: Policy, top: u16)
   some_sample_agrees(samples, policy, top)
   color = chosen(samples, policy, top)
   if samples.find(color) is some(at) {
+    // No sample before the chosen one agrees with it,
     count_range(samples[..at], sample => agrees(sample, color, tolerance))
+
+    // and nor does any after it.
     count_range(samples[at + 1..], sample => agrees(sample, color, tolerance))
-    prove samples == samples[..at] + [color] + samples[at + 1..]
     prove samples.count(sample => agrees(sample, color, tolerance)) <= 1
   }
 }

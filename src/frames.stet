@@ -70,6 +70,10 @@ pub fn Frames.open(paths: [Path], keep_open: Size) -> Frames {
       and every index, path in paths { result.name(index) == path.display() }
   }
 
+  claim if succeeds {
+    every path in paths { io.open(path) returned _ }
+  }
+
   count = FrameCount(paths.size)
   var files = List<Frame>()
   for path in paths {

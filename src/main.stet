@@ -100,13 +100,14 @@ fn refuse_unmarked_picture(output: cli.File) {
   // Reading a pipe or a device could wait forever, and a save doesn't replace those.
   if io.stat(output.path())?.kind is not some(:file) { return }
 
-  var start = List.filled(signature.size, u8(0))
-  size = io.open(output.path()).read_at(0, edit start)
-  if start[..size].starts_with("P6") and not start[..size].starts_with(signature) {
+  file = io.open(output.path())
+  if begins_with(file, "P6") and not begins_with(file, signature) {
     problem: LogLine = "{output.text()} would be replaced, but isn't marked as made by empty-square"
     fail cli.invalid("empty-square", "{problem}: delete it, or choose another name")
   }
 }
+
+fn begins_with(file: io.File, start: [u8]) -> Bool { file.read_exact(0, start.size) == start }
 
 fn refuse_one_output(out: Path, map: Path) {
   if io.is_same_file(out, map) or io.is_within(out, map) {

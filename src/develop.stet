@@ -22,7 +22,7 @@ const read_bytes = 48 << 10
 const strip_bytes = 32 << 20
 
 // Returns how many pixels of each frame make a strip. By default that needn't be whole rows.
-pub fn strip_pixels(format: Format, frames: FrameCount, rows: StripRows?) -> StripPixels {
+pub fn strip_pixels_for(format: Format, frames: FrameCount, rows: StripRows?) -> StripPixels {
   // Unless the user asks for more, a strip of all the frames is at most 32 MB, or one row.
   claim if rows is none {
     result <= format.width or result * frames * format.depth().pixel_bytes <= 32 << 20

@@ -7,7 +7,7 @@ import ./scenes { Few, Shoot, output_file, ppm_file }
 with Fs, Disk, FileInfo, FileControl = FakeDisk.new()
 
 fn pixels_for(width: Size, max_value: u16, frames: Size, rows: StripRows?) -> Size {
-  strip_pixels(Format { width, height: 4000, max_value }, frames, rows)
+  strip_pixels_for(Format { width, height: 4000, max_value }, frames, rows)
 }
 
 test "a strip has the rows that were asked for, up to the whole frame" {

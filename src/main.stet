@@ -5,7 +5,7 @@
 import cli
 import io
 import system
-import ./develop { StripRows, develop, strip_pixels }
+import ./develop { StripRows, develop, strip_pixels_for }
 import ./frames { BadFrame, Frames, room_for_open_files }
 import ./policy { ChoiceRule, Mode, Policy }
 import ./ppm { signature }
@@ -151,8 +151,8 @@ fn run(options: Options) {
   }
 
   // So is the height of a strip, which is what limits the memory.
-  claim before develop(frames, _, strip_size, _, _, _) {
-    strip_size == strip_pixels(frames.format, frames.count, options.strip_rows)
+  claim before develop(frames, _, strip_pixels, _, _, _) {
+    strip_pixels == strip_pixels_for(frames.format, frames.count, options.strip_rows)
   }
 
   // Unless the user asks for that, one frame of several is never enough to trust a pixel. So by
@@ -176,8 +176,8 @@ fn run(options: Options) {
     choose: options.choose,
   }
 
-  strip_size = strip_pixels(frames.format, frames.count, options.strip_rows)
-  counts = develop(frames, policy, strip_size, options.out.path(), options.map.path())
+  strip_pixels = strip_pixels_for(frames.format, frames.count, options.strip_rows)
+  counts = develop(frames, policy, strip_pixels, options.out.path(), options.map.path())
 
   // Two new names may turn out to be one file, through a link or on a disk that ignores case.
   refuse_one_output(options.out.path(), options.map.path())

@@ -22,8 +22,8 @@ pub data Policy {
 
 // The map is an 8-bit picture.
 pub const map_max_value = 255
-pub const flag = Color { red: 255, green: 0, blue: 0 }
-pub const close_call = Color { red: 255, green: 255, blue: 0 }
+pub const flag_color = Color { red: 255, green: 0, blue: 0 }
+pub const close_call_color = Color { red: 255, green: 255, blue: 0 }
 
 // The fewest frames that are more than half of them.
 pub fn majority(frames: FrameCount) -> FrameCount {
@@ -55,13 +55,13 @@ pub fn Policy.tolerance_for(self, max_value: MaxValue) -> u16 {
 pub fn Policy.map_color(self, agreeing: FrameCount, frames: FrameCount) -> Color {
   require agreeing <= frames
   claim result == mark_for(agreeing, frames, self)
-  claim (result == flag) == (agreeing < @min_agreeing)
-  claim result == flag or result.red == result.green == result.blue
+  claim (result == flag_color) == (agreeing < @min_agreeing)
+  claim result == flag_color or result.red == result.green == result.blue
 
   // Black means that every frame agreed, so even one dissenter among thousands shows.
   claim (result.red == 0) == (agreeing == frames and agreeing >= @min_agreeing)
 
-  if agreeing < @min_agreeing { return flag }
+  if agreeing < @min_agreeing { return flag_color }
   gray = u16((map_max_value * (frames - agreeing)).ceil_div(frames))
   Color { red: gray, green: gray, blue: gray }
 }

@@ -5,8 +5,8 @@ import ./agreement
 import ./choice { Chooser }
 import ./color { Color }
 import ./commonest { close_calls }
-import ./planes { Lane, Row, lanes, row_of, zeros }
-import ./policy { Policy, close_call, flag }
+import ./planes { Lane, Row, all_or_none, lanes, row_of, zeros }
+import ./policy { Policy, close_call_color, flag_color }
 import ./ppm { Depth, MaxValue, color_from }
 import ./rules
 import ./rules { inliers, is_replaced, map_pixel, mark_for, picture_pixel, picture_stays_in_range }
@@ -33,9 +33,14 @@ pub inline fn Counts.plus(self, other: Counts) -> Counts {
   }
 }
 
-// A batch's pixels of the picture, and how many frames agree with each. The last two rows say yes
-// with any number but 0.
-data Finished { colors: Colors, agreeing: Row, replaced: Row = zeros, close_calls: Row = zeros }
+// A batch's pixels of the picture, and how many frames agree with each. The last two rows are
+// masks, with all ones for yes and 0 for no.
+data Finished {
+  colors: Colors,
+  agreeing: Row,
+  is_replaced: Row = zeros,
+  is_close_call: Row = zeros,
+}
 
 // Each pixel's bytes are what src/rules.stet makes of that pixel's samples, and there are no
 // others.
@@ -53,10 +58,10 @@ pub spec fn Stacked.is_made_of(self, strip: Strip, top: u16, policy: Policy) -> 
 // Whether these are the counts of a strip's first few pixels.
 pub spec fn Counts.are_of(self, strip: Strip, top: u16, policy: Policy, pixels: Int) -> Bool {
   all = range_list(0, pixels)
-  @flagged == all.count(pixel => map_pixel(strip.samples(pixel), policy, top) == flag)
+  @flagged == all.count(pixel => map_pixel(strip.samples(pixel), policy, top) == flag_color)
     and @replaced == all.count(pixel => is_replaced(strip.samples(pixel), policy, top))
     and @close_calls
-      == all.count(pixel => map_pixel(strip.samples(pixel), policy, top) == close_call)
+      == all.count(pixel => map_pixel(strip.samples(pixel), policy, top) == close_call_color)
 }
 
 pub fn stack(strip: Strip, max_value: MaxValue, policy: Policy) -> Stacked {
@@ -181,8 +186,8 @@ fn finish<bits>(
         colors: choices.colors,
         agreeing: choices.agreeing,
         // A choice is only replaced by one that more frames agree with.
-        replaced: row_of(k => choices.agreeing[k] - middles.agreeing[k]),
-        close_calls: close_calls(samples, choices, chooser.tolerance, policy.min_agreeing),
+        is_replaced: row_of(k => all_or_none(choices.agreeing[k] > middles.agreeing[k])),
+        is_close_call: close_calls(samples, choices, chooser.tolerance, policy.min_agreeing),
       }
     }
   }
@@ -227,13 +232,14 @@ simd fn Stacked.put_tile<bits>(
       pixel = k * batches(bits) + batch
       put_pixel<bits>(edit picture, pixel, color_at(finished[batch].colors, k))
       usual_mark = marks[Int(finished[batch].agreeing[k]) - 1]
-      mark = if finished[batch].close_calls[k] != 0 { word_of(close_call) } else { usual_mark }
+      is_close_call = finished[batch].is_close_call[k] != 0
+      mark = if is_close_call { word_of(close_call_color) } else { usual_mark }
       put_word(edit map, pixel, mark)
       proof stores_pixel<bits>(old_picture, old_map, picture, map, finished, marks, pixel)
       is_counted = pixel < pixels_left
-      counts.flagged += Int((mark == word_of(flag)) & is_counted)
-      counts.replaced += Int((finished[batch].replaced[k] != 0) & is_counted)
-      counts.close_calls += Int((mark == word_of(close_call)) & is_counted)
+      counts.flagged += Int((mark == word_of(flag_color)) & is_counted)
+      counts.replaced += Int((finished[batch].is_replaced[k] != 0) & is_counted)
+      counts.close_calls += Int((mark == word_of(close_call_color)) & is_counted)
     }
   }
 

@@ -28,7 +28,7 @@ spec fn is_added(before: [u8], after: [u8], at: Int, depth: Depth, color: Color)
 spec fn color_for(finished: [Finished], pixel: Int) -> Color {
   opaque
 
-  if finished.size == 0 or pixel < 0 or pixel / finished.size >= lanes { return flag }
+  if finished.size == 0 or pixel < 0 or pixel / finished.size >= lanes { return flag_color }
   color_in(finished[pixel % finished.size].colors, pixel / finished.size)
 }
 
@@ -36,7 +36,7 @@ spec fn word_for(finished: [Finished], marks: [u32], pixel: Int) -> u32 {
   opaque
 
   if finished.size == 0 or pixel < 0 or pixel / finished.size >= lanes { return 0 }
-  if finished[pixel % finished.size].close_calls[pixel / finished.size] != 0 { return 0xffff }
+  if finished[pixel % finished.size].is_close_call[pixel / finished.size] != 0 { return 0xffff }
   agreeing = finished[pixel % finished.size].agreeing[pixel / finished.size]
   if 1 <= agreeing <= marks.size { marks[Int(agreeing) - 1] } else { 0 }
 }
@@ -45,7 +45,7 @@ spec fn was_replaced(finished: [Finished], pixel: Int) -> Bool {
   opaque
 
   if finished.size == 0 or pixel < 0 or pixel / finished.size >= lanes { return false }
-  finished[pixel % finished.size].replaced[pixel / finished.size] != 0
+  finished[pixel % finished.size].is_replaced[pixel / finished.size] != 0
 }
 
 // The counts went up by those of a tile's first few pixels.
@@ -135,8 +135,8 @@ spec fn are_marks(marks: [u32], job: Job) -> Bool {
 spec fn Finished.has(self, lane: Lane, samples: [Color], policy: Policy, top: u16) -> Bool {
   is_color(@colors, lane, picture_pixel(samples, policy, top))
     and @agreeing[lane] == inliers(samples, policy, top).size
-    and (@replaced[lane] != 0) == is_replaced(samples, policy, top)
-    and (@close_calls[lane] != 0) == rules.is_close_call(samples, policy, top)
+    and (@is_replaced[lane] != 0) == is_replaced(samples, policy, top)
+    and (@is_close_call[lane] != 0) == rules.is_close_call(samples, policy, top)
 }
 
 // A lane has the answer for one of the strip's pixels.
@@ -176,9 +176,9 @@ proof fn finished_pixel<bits>(
   claim fits(color_for(finished, pixel), depth_of(bits))
   claim color_of(word_for(finished, marks, pixel)) == map_pixel(samples, job.policy, job.top)
   claim (word_for(finished, marks, pixel) == 255)
-    == (map_pixel(samples, job.policy, job.top) == flag)
+    == (map_pixel(samples, job.policy, job.top) == flag_color)
   claim (word_for(finished, marks, pixel) == 0xffff)
-    == (map_pixel(samples, job.policy, job.top) == close_call)
+    == (map_pixel(samples, job.policy, job.top) == close_call_color)
   claim was_replaced(finished, pixel) == is_replaced(samples, job.policy, job.top)
 
   rules.some_sample_agrees(samples, job.policy, job.top)
@@ -237,16 +237,16 @@ proof fn counts_tile<bits>(
 
   spec (earlier, tile, both) =
     (range_list(0, first_pixel), range_list(0, pixels), range_list(0, first_pixel + pixels))
-  claim both.count(pixel => map_pixel(job.strip.samples(pixel), job.policy, job.top) == flag)
-    == earlier.count(pixel => map_pixel(job.strip.samples(pixel), job.policy, job.top) == flag)
+  spec (strip, policy, top) = (job.strip, job.policy, job.top)
+  claim both.count(pixel => map_pixel(strip.samples(pixel), policy, top) == flag_color)
+    == earlier.count(pixel => map_pixel(strip.samples(pixel), policy, top) == flag_color)
       + tile.count(pixel => word_for(finished, marks, pixel) == 255)
-  claim both.count(pixel => is_replaced(job.strip.samples(pixel), job.policy, job.top))
-    == earlier.count(pixel => is_replaced(job.strip.samples(pixel), job.policy, job.top))
+  claim both.count(pixel => is_replaced(strip.samples(pixel), policy, top))
+    == earlier.count(pixel => is_replaced(strip.samples(pixel), policy, top))
       + tile.count(pixel => was_replaced(finished, pixel))
-  claim both.count(pixel => map_pixel(job.strip.samples(pixel), job.policy, job.top) == close_call)
-    == earlier.count(
-      pixel => map_pixel(job.strip.samples(pixel), job.policy, job.top) == close_call
-    ) + tile.count(pixel => word_for(finished, marks, pixel) == 0xffff)
+  claim both.count(pixel => map_pixel(strip.samples(pixel), policy, top) == close_call_color)
+    == earlier.count(pixel => map_pixel(strip.samples(pixel), policy, top) == close_call_color)
+      + tile.count(pixel => word_for(finished, marks, pixel) == 0xffff)
 
   if pixels > 0 {
     counts_tile<bits>(job, first_pixel, finished, marks, pixels - 1)

@@ -53,7 +53,7 @@ test "nothing is saved if an open frame was replaced during the run" {
   io.save("frame", "P6 1 2 255\nrgbrgb")
   frames = Frames.open(["frame"], keep_open: 1)
   io.save("frame", "P6 1 2 255\nRGBRGB")
-  policy = Policy { mode: :median, tolerance: 16, min_agreeing: 1 }
+  policy = Policy { mode: :median, tolerance: 16, min_agreeing: 1, choose: :middle }
   expect develop(frames, policy, 1, "out", "map") fails io.Error { reason: :changed, .. }
   expect io.list_names(".") == ["frame"]
 }
@@ -64,7 +64,7 @@ fn tall_file(row: Str) -> List<u8> {
 
 // Replaces two old outputs in four strips, with a sync after each. Returns true if that succeeds.
 fn develop_with_syncs(frames: Frames) -> Bool {
-  policy = Policy { mode: :median, tolerance: 16, min_agreeing: 1 }
+  policy = Policy { mode: :median, tolerance: 16, min_agreeing: 1, choose: :middle }
   _ = develop(frames, policy, 1, "out", "map", sync_bytes: 3) catch _ { return false }
   true
 }
@@ -116,7 +116,13 @@ test "wherever the power is cut among the syncs, the outputs are whole" {
 
 // The outputs are smaller than the usual space between syncs, as the end of any picture is.
 fn develop_as_usual(frames: Frames) {
-  _ = develop(frames, Policy { mode: :median, tolerance: 16, min_agreeing: 1 }, 1, "out", "map")
+  _ = develop(
+    frames,
+    Policy { mode: :median, tolerance: 16, min_agreeing: 1, choose: :middle },
+    1,
+    "out",
+    "map",
+  )
 }
 
 test "a disk that has room for just one output leaves both old ones" {

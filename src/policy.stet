@@ -13,12 +13,7 @@ pub type ChoiceRule =
   | commonest  // the commonest color, where no majority agrees with that sample
 
 // `tolerance` is in levels out of 255, whatever the frames' depth.
-pub data Policy {
-  mode: Mode,
-  tolerance: u8,
-  min_agreeing: FrameCount,
-  choose: ChoiceRule = :middle,
-}
+pub data Policy { mode: Mode, tolerance: u8, min_agreeing: FrameCount, choose: ChoiceRule }
 
 // The map is an 8-bit picture.
 pub const map_max_value = 255

@@ -19,7 +19,7 @@ fn expected_for(scene: Scene, policy: Policy) -> Stacked {
 
 test "it matches the model" (shoot: Shoot, mode: Mode, tolerance: u8, min_agreeing: Few) {
   scene = shoot.scene()
-  policy = Policy { mode, tolerance, min_agreeing }
+  policy = Policy { mode, tolerance, min_agreeing, choose: :middle }
   expect stack_scene(scene, policy) == expected_for(scene, policy)
 }
 
@@ -47,7 +47,7 @@ test "the commonest colors match the model on hundreds of frames" {
 test "it matches the model on hundreds of frames" {
   format = Format { width: 17, height: 1, max_value: each(u16(255), 65_535) }
   scene = make_scene(format, 523, each(Palette.all), 1)
-  policy = Policy { mode: each(Mode.all), tolerance: 16, min_agreeing: 262 }
+  policy = Policy { mode: each(Mode.all), tolerance: 16, min_agreeing: 262, choose: :middle }
   expect stack_scene(scene, policy) == expected_for(scene, policy)
 }
 
@@ -76,8 +76,13 @@ test "a coat whose brightness falls within the pavement's noise leaves no speck"
   expect plain_median(samples) == samples[2]
 
   max_value = u16(255 * scale)
-  stacked =
-    stack_pixel(samples, max_value, Policy { mode: :median, tolerance: 16, min_agreeing: 3 })
+  stacked = stack_pixel(samples, max_value, Policy {
+    mode: :median,
+    tolerance: 16,
+    min_agreeing: 3,
+    choose: :middle,
+  })
+
   expect stacked
     == Stacked { picture: raster([samples[3]], max_value), map: [51, 51, 51], counts: Counts {} }
 }
@@ -86,16 +91,24 @@ test "a coat that agrees with only a little of the pavement leaves no speck eith
   coat = rgb(100, 99, 117)
   samples = [rgb(99, 99, 99), rgb(100, 100, 100), coat, rgb(101, 101, 101), rgb(102, 102, 100)]
   expect plain_median(samples) == coat
-  expect stack_pixel(samples, 255, Policy { mode: :median, tolerance: 16, min_agreeing: 3 })
-    == Stacked { picture: [100, 100, 100], map: [51, 51, 51], counts: Counts {} }
+  expect stack_pixel(samples, 255, Policy {
+    mode: :median,
+    tolerance: 16,
+    min_agreeing: 3,
+    choose: :middle,
+  }) == Stacked { picture: [100, 100, 100], map: [51, 51, 51], counts: Counts {} }
 }
 
 test "gray frames give their exact median" (first: u16, others: [u16], tolerance: u8) {
   values = [first] + others
   samples = values.map(value => rgb(value, value, value))
   middle = values.sorted()[(values.size - 1) / 2]
-  expect stack_pixel(samples, 65_535, Policy { mode: :median, tolerance, min_agreeing: 1 }).picture
-    == raster([rgb(middle, middle, middle)], 65_535)
+  expect stack_pixel(samples, 65_535, Policy {
+    mode: :median,
+    tolerance,
+    min_agreeing: 1,
+    choose: :middle,
+  }).picture == raster([rgb(middle, middle, middle)], 65_535)
 }
 
 test "a color that most frames have is kept" (shoot: Shoot, tolerance: u8, min_agreeing: Few) {
@@ -162,6 +175,10 @@ test "the most frames, all white, overflow no count or sum" {
   format = Format { width: 1, height: 1, max_value: 65_535 }
   white = List.filled(1, rgb(65_535, 65_535, 65_535))
   scene = Scene { format, frames: List.filled(65_535, white) }
-  expect stack_scene(scene, Policy { mode: :mean, tolerance: 0, min_agreeing: 65_535 })
-    == Stacked { picture: List.filled(6, 255), map: [0, 0, 0], counts: Counts {} }
+  expect stack_scene(scene, Policy {
+    mode: :mean,
+    tolerance: 0,
+    min_agreeing: 65_535,
+    choose: :middle,
+  }) == Stacked { picture: List.filled(6, 255), map: [0, 0, 0], counts: Counts {} }
 }

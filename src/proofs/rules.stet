@@ -70,11 +70,6 @@ pub proof fn choice_is_a_peer(samples: [Color], tolerance: Int, window: Int) {
   middle_exists(peers_of(samples, median(samples), window), :by_channels)
 }
 
-pub proof fn sample_agrees_with_itself(samples: [Color], color: Color, tolerance: Int) {
-  require samples.has(color), tolerance >= 0
-  claim agreeing_with(samples, color, tolerance).size > 0
-}
-
 proof fn median_splits(samples: [Color], low: Int, high: Int) {
   require samples.size > 0, low <= luma(median(samples)) <= high
   claim 2 * samples.count(sample => luma(sample) < low) < samples.size

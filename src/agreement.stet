@@ -2,11 +2,14 @@
 // depends on a sample. A sample agrees if each of its channels is within a tolerance of the
 // chosen one's, so a red coat is told apart from pavement that's just as bright.
 import ./color { Color }
-import ./planes { Plane, Row, count, keep_near, lanes, row_of, sum, zeros }
-import ./planes { group_frames, has_frame, is_near, size_of, sum_of }
+import ./planes {
+  Plane, Row, count, group_frames, has_frame, is_near, keep_near, lanes, row_of, size_of, sum,
+  sum_of, zeros,
+}
 import ./rules { agreeing_with, agrees, average, rounded }
-import ./tile { Colors, Samples, color_in, is_color }
-import ./tile { among_filters, among_has_size, among_sums, samples_fit }
+import ./tile {
+  Colors, Samples, among_filters, among_has_size, among_sums, color_in, is_color, samples_fit,
+}
 
 // Makes `agreeing` the set of the voters that agree, and returns their number for each pixel.
 pub simd fn poll<bits>(

@@ -2,8 +2,10 @@
 part proofs/brightness
 
 import ./color { blue_weight, green_weight, red_weight }
-import ./planes { Lane, Plane, Values, group_frames, lanes, most_of, row_of, zeros }
-import ./planes { most_of_votes, number_in, same_bits, value_of }
+import ./planes {
+  Lane, Plane, Values, group_frames, lanes, most_of, most_of_votes, number_in, row_of, same_bits,
+  value_of, zeros,
+}
 
 // The adders in `weigh_group` are wired for these weights.
 expect (red_weight, green_weight, blue_weight) == (18 * 3, 18 * 3 + 1 + 128, 18 + 1)

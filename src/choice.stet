@@ -12,7 +12,6 @@ import ./median { Selector }
 import ./planes { Lane, Plane, Row, all_or_none, group_frames, lanes, pick, row_of, zeros }
 import ./policy { majority }
 import ./rules { agreeing_with, agrees, choice, choice_is_a_peer }
-import ./rules
 import ./strip { FrameCount }
 import ./tile { Colors, Samples, color_at, color_in, everyone_is_each_frame, is_color }
 

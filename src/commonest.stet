@@ -7,14 +7,18 @@ part proofs/commonest
 import ./agreement { poll }
 import ./choice { Choices }
 import ./color { Color }
-import ./planes { Lane, Plane, Row, all_or_none, group_frames, lanes, row_of, without, zeros }
-import ./planes { has_frame }
+import ./planes {
+  Lane, Plane, Row, all_or_none, group_frames, has_frame, lanes, row_of, without, zeros,
+}
 import ./policy { majority }
-import ./rules { agrees, far_from, has_rival, leader, leads, place, support }
-import ./rules { leader_is, leader_is_the_best_rival }
+import ./rules {
+  agrees, far_from, has_rival, leader, leader_is, leader_is_the_best_rival, leads, place, support,
+}
 import ./strip { FrameCount }
-import ./tile { Samples, color_at, color_in, is_color }
-import ./tile { among_all, among_filters, among_has_frame, everyone_is_each_frame }
+import ./tile {
+  Samples, among_all, among_filters, among_has_frame, color_at, color_in, everyone_is_each_frame,
+  is_color,
+}
 
 // Returns the voter that most voters agree with, and their number. Of several, it's the darkest. A
 // pixel that has no voters gets a count of 0. `agreeing` is scratch space.

@@ -5,9 +5,8 @@ must only panic explicitly
 import cores
 import io
 import unix
-import ./ppm
-import ./color { Color }
 import ./ppm { Format, Header, color_from }
+import ./color { Color }
 import ./strip { FrameCount, Strip }
 
 // The first frame's format is every frame's.

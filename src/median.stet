@@ -6,14 +6,20 @@ part proofs/median
 
 import ./brightness { weigh }
 import ./color { Color, green_for }
-import ./planes { Plane, Row, Values, count, group_frames, keep_near, lanes, row_of, zeros }
-import ./planes { Lane, frames_of, has_frame, is_near, size_of, value_of }
-import ./rules { Order, is_within, luma, median, middle, peers_of, place, stand_in }
-import ./rules { median_is_its_own_peer, middle_exists, middle_is }
+import ./planes {
+  Lane, Plane, Row, Values, count, frames_of, group_frames, has_frame, is_near, keep_near, lanes,
+  row_of, size_of, value_of, zeros,
+}
+import ./rules {
+  Order, is_within, luma, median, median_is_its_own_peer, middle, middle_exists, middle_is,
+  peers_of, place, stand_in,
+}
 import ./selection { break_tie, is_selection, select }
 import ./strip { FrameCount }
-import ./tile { Colors, Samples, is_color }
-import ./tile { among_counts, among_filters, among_has_size, everyone_is_each_frame, samples_fit }
+import ./tile {
+  Colors, Samples, among_counts, among_filters, among_has_size, everyone_is_each_frame, is_color,
+  samples_fit,
+}
 
 // Scratch space for selecting from a batch of pixels.
 pub type Selector<bits> {

@@ -1,5 +1,4 @@
 // A file that's being saved, which any core can add to.
-import file_changes
 import file_changes { Writer }
 import io
 

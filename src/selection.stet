@@ -5,9 +5,10 @@
 // Either way, the samples with the other bit drop out.
 part proofs/selection
 
-import ./planes { Lane, Plane, Row, Values, all_or_none, lanes, max_groups, row_of, tally, zeros }
-import ./planes { frames_of, group_frames, has_frame, size_of, value_of }
-import ./planes { low_bits, one_more_bit, word_counts_group }
+import ./planes {
+  Lane, Plane, Row, Values, all_or_none, frames_of, group_frames, has_frame, lanes, low_bits,
+  max_groups, one_more_bit, row_of, size_of, tally, value_of, word_counts_group, zeros,
+}
 
 // How many of a pixel's samples in a set have a value below the limit.
 pub spec fn count_below<bits>(values: [Values<bits>], set: [Plane], lane: Lane, limit: Int) -> Int {

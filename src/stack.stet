@@ -8,7 +8,6 @@ import ./commonest { close_calls }
 import ./planes { Lane, Row, all_or_none, lanes, row_of, zeros }
 import ./policy { Policy, close_call_color, flag_color }
 import ./ppm { Depth, MaxValue, color_from }
-import ./rules
 import ./rules { inliers, is_replaced, map_pixel, mark_for, picture_pixel, picture_stays_in_range }
 import ./strip { Strip, tile_bytes }
 import ./tile {

@@ -7,8 +7,10 @@
 part proofs/samples, proofs/tile
 
 import ./color { Color }
-import ./planes { Lane, Plane, Row, Values, group_frames, lanes, row_of, values_in, zeros }
-import ./planes { frames_of, has_frame, number_in, same_bits, size_of, sum_of, value_of }
+import ./planes {
+  Lane, Plane, Row, Values, frames_of, group_frames, has_frame, lanes, number_in, row_of, same_bits,
+  size_of, sum_of, value_of, values_in, zeros,
+}
 import ./ppm { byte_at }
 import ./strip { FrameCount, Strip, block_frames, tile_bytes }
 

@@ -8,9 +8,9 @@ import system
 import ./develop { StripRows, develop, strip_pixels_for }
 import ./frames { BadFrame, Frames, room_for_open_files }
 import ./policy { ChoiceRule, Mode, Policy }
-import ./ppm { signature }
 import ./strip { FrameCount }
 import ./trial { Step, used_frames }
+import ./vetting { are_apart, is_safe_to_replace, refuse_one_output, vet_names }
 
 // Removes passers-by from aligned photographs. All files are binary PPM, of 8 or 16 bits.
 data Options {
@@ -41,18 +41,6 @@ Options is cli.Cli {
   step as "--every N"
 }
 
-// Patterns that overlap would give a frame two votes. Other names for one file are separate frames.
-fn refuse_repeats(frames: [cli.File]) {
-  claim succeeds == frames.all_distinct(frame => frame.text())
-
-  var seen = Set<Text>()
-  for frame in frames {
-    if not seen.add(frame.text()) {
-      fail cli.invalid("empty-square", "{frame.text()} is listed twice")
-    }
-  }
-}
-
 // A trial doesn't open the frames that it skips, so a stray word could pass for one of those.
 fn refuse_missing(frames: [cli.File]) {
   for frame in frames {
@@ -60,63 +48,7 @@ fn refuse_missing(frames: [cli.File]) {
   }
 }
 
-// The system has said that neither output is any of the frames, or the other output.
-spec fn are_apart(frames: [cli.File], out: Path, map: Path) -> Bool {
-  io.is_same_file(out, map) returned false and every frame in frames {
-    io.is_same_file(frame.path(), out) returned false
-      and io.is_same_file(frame.path(), map) returned false
-  }
-}
-
-// The name leads to no file, or enough of its file has been read to rule out a binary PPM that this
-// program didn't mark as its own.
-spec fn is_safe_to_replace(path: Path) -> Bool {
-  (any io.stat(asked) returned stat { asked == path and stat?.kind is not some(:file) })
-    or every contents: List<u8> {
-      if io.holds(path.display(), contents) and contents.starts_with("P6") {
-        contents.starts_with("P6\n# made by empty-square\n")
-      }
-    }
-}
-
-// Catches a slip that would destroy a frame, or that would stack last time's output with them, as
-// `*.ppm` does on a second run. It covers the frames that a trial skips too.
-fn refuse_overwriting(options: Options) {
-  claim if succeeds {
-    are_apart(options.frames, options.out.path(), options.map.path())
-  }
-
-  (out, map) = (options.out.path(), options.map.path())
-  refuse_one_output(out, map)
-  for frame in options.frames {
-    if io.is_same_file(frame.path(), out) or io.is_same_file(frame.path(), map) {
-      fail cli.invalid("empty-square", "{frame.text()} is both a frame and an output")
-    }
-  }
-}
-
-// Keeps a frame that isn't listed, as when `-o frame-*.ppm` makes the first one an output.
-fn refuse_unmarked_picture(output: cli.File) {
-  // Reading a pipe or a device could wait forever, and a save doesn't replace those.
-  if io.stat(output.path())?.kind is not some(:file) { return }
-
-  file = io.open(output.path())
-  if begins_with(file, "P6") and not begins_with(file, signature) {
-    problem: LogLine = "{output.text()} would be replaced, but isn't marked as made by empty-square"
-    fail cli.invalid("empty-square", "{problem}: delete it, or choose another name")
-  }
-}
-
-fn begins_with(file: io.File, start: [u8]) -> Bool { file.read_exact(0, start.size) == start }
-
-fn refuse_one_output(out: Path, map: Path) {
-  if io.is_same_file(out, map) or io.is_within(out, map) {
-    fail cli.invalid("empty-square", "--out and --map are the same file")
-  }
-}
-
 fn run(options: Options) {
-  claim before develop(_, _, _, _, _, _) { refuse_overwriting returned _ }
   claim before develop(_, _, _, out, map, _) { are_apart(options.frames, out, map) }
   claim never uses files except [files.read, develop]
 
@@ -161,10 +93,7 @@ fn run(options: Options) {
     policy.min_agreeing >= 2 or frames.count == 1 or options.min_agreeing is some(1)
   }
 
-  refuse_repeats(options.frames)
-  refuse_overwriting(options)
-  refuse_unmarked_picture(options.out)
-  refuse_unmarked_picture(options.map)
+  vet_names(options.frames, options.out, options.map)
   if options.step > 1 { refuse_missing(options.frames) }
   paths = used_frames(options.frames, options.step).map(file => file.path())
   frames = Frames.open(paths, room_for_open_files())

@@ -6,6 +6,7 @@ import server/scenarios {
 }
 import ./color { Color }
 import ./model { plain_stack }
+import ./policy { ChoiceRule, Mode }
 import ./ppm { Format }
 import ./scenes { Low, Scene, Shoot, output_file, ppm_file, rgb }
 

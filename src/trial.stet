@@ -1,13 +1,43 @@
-// Which of the shoot's frames a trial uses.
+// Which of the shoot's frames a run uses. An ordinary run uses them all, and a trial skips some.
 part proofs/trial
 
 import cli
+import io
+import ./frames { Frames, room_for_open_files }
 
 // A trial uses one frame in this many.
 pub type Step = Int where it >= 1
 
+// These are the listed frames that a run with this step should use, in order.
+pub spec fn are_used(opened: Frames, listed: [cli.File], step: Step) -> Bool {
+  used = used_frames(listed, step)
+  opened.count == used.size
+    and every index, frame in used { opened.name(index) == frame.path().display() }
+}
+
+// Every name leads to something. Either all of the frames were opened, or each was looked up.
+pub spec fn are_all_there(listed: [cli.File], opened: Frames) -> Bool {
+  opened.count == listed.size or every frame in listed { io.stat(frame.path()) returned some(_) }
+}
+
+// Opens the frames that a run uses, and fails if any listed name leads to nothing.
+pub fn open_used(listed: [cli.File], step: Step) -> Frames {
+  // An ordinary run finds that out as it opens each frame. A trial has to look the names up, or a
+  // stray word could pass for a frame that it skips.
+  is_trial = step > 1
+  if is_trial { refuse_missing(listed) }
+
+  Frames.open(used_frames(listed, step).map(frame => frame.path()), room_for_open_files())
+}
+
+fn refuse_missing(frames: [cli.File]) {
+  for frame in frames {
+    if io.stat(frame.path()) is none { fail io.error(frame.path(), :missing) }
+  }
+}
+
 // Returns the shoot's first frame, and one in `step` after it. The frames may be in any order.
-pub fn used_frames(frames: [cli.File], step: Step) -> List<cli.File> {
+fn used_frames(frames: [cli.File], step: Step) -> List<cli.File> {
   claim result.size == frames.size.ceil_div(step)
   claim if step == 1 { identical(result, frames) }
   claim if step > 1 {

@@ -11,7 +11,7 @@ import ./commonest { leaders }
 import ./median { Selector }
 import ./planes { Lane, Plane, Row, all_or_none, group_frames, lanes, pick, row_of, zeros }
 import ./policy { majority }
-import ./rules { agreeing_with, agrees, choice, choice_is_a_peer }
+import ./rules { agreeing_with, agrees, median_or_stand_in, first_choice_is_a_peer }
 import ./strip { FrameCount }
 import ./tile { Colors, Samples, color_at, color_in, everyone_is_each_frame, is_color }
 
@@ -74,7 +74,8 @@ pub inline fn Choices.replaced_by(self, other: Choices, wins: Row) -> Choices {
   }
 }
 
-pub simd fn Chooser.choose<bits>(edit self, samples: Samples<bits>) -> Choices {
+// Returns each pixel's median, or its stand-in.
+pub simd fn Chooser.first_choices<bits>(edit self, samples: Samples<bits>) -> Choices {
   proved require @agreeing.size == samples.everyone.size
   claim never panics
   claim @tolerance == old @tolerance and @window == old @window
@@ -82,7 +83,7 @@ pub simd fn Chooser.choose<bits>(edit self, samples: Samples<bits>) -> Choices {
 
   // Each pixel's answer depends on its own samples, and not on the rest of the batch.
   claim every k in 0..lanes {
-    color = choice(samples.of(k), @tolerance, @window)
+    color = median_or_stand_in(samples.of(k), @tolerance, @window)
     result.has(k, color, samples.of(k), @tolerance)
       and samples.among(@agreeing, k) == agreeing_with(samples.of(k), color, @tolerance)
   }
@@ -92,10 +93,10 @@ pub simd fn Chooser.choose<bits>(edit self, samples: Samples<bits>) -> Choices {
     all.size == samples.frames
       and all.has(rules.median(all))
       and all.has(rules.stand_in(all, @window))
-      and all.has(choice(all, @tolerance, @window))
+      and all.has(median_or_stand_in(all, @tolerance, @window))
   } by {
     everyone_is_each_frame(samples, k)
-    choice_is_a_peer(samples.of(k), @tolerance, @window)
+    first_choice_is_a_peer(samples.of(k), @tolerance, @window)
   }
 
   medians = @poll(samples, @selector.medians(samples))
@@ -113,11 +114,11 @@ pub simd fn Chooser.choose<bits>(edit self, samples: Samples<bits>) -> Choices {
   var colors = [zeros; 3]
   for k in 0..lanes {
     invariant every done in 0..k {
-      is_color(colors, done, choice(samples.of(done), @tolerance, @window))
+      is_color(colors, done, median_or_stand_in(samples.of(done), @tolerance, @window))
     }
 
     Choice { color, .. } = better(medians.at(k), stand_ins.at(k), samples.frames, @window)
-    prove color == choice(samples.of(k), @tolerance, @window)
+    prove color == median_or_stand_in(samples.of(k), @tolerance, @window)
     (colors[0][k], colors[1][k], colors[2][k]) = (color.red, color.green, color.blue)
   }
 
@@ -125,36 +126,34 @@ pub simd fn Chooser.choose<bits>(edit self, samples: Samples<bits>) -> Choices {
 }
 
 // Where no majority agrees with a pixel's choice, replaces it with the median of the samples that
-// agree with their leader, if more agree with that. Call it after `choose`, with what that
+// agree with their leader, if more agree with that. Call it after `first_choices`, with what that
 // returned.
 pub simd fn Chooser.prefer_commonest<bits>(
   edit self,
   samples: Samples<bits>,
-  middles: Choices,
+  firsts: Choices,
 ) -> Choices {
   proved require @agreeing.size == samples.everyone.size
-  proved require every k in 0..lanes {
-    @has_chosen(samples, middles, k, color_in(middles.colors, k))
-  }
+  proved require every k in 0..lanes { @has_chosen(samples, firsts, k, color_in(firsts.colors, k)) }
 
   claim never panics
   claim @tolerance == old @tolerance and @window == old @window
   claim @agreeing.size == old @agreeing.size
   claim every k in 0..lanes {
-    color = rules.commonest(samples.of(k), color_in(middles.colors, k), @tolerance)
+    color = rules.commonest(samples.of(k), color_in(firsts.colors, k), @tolerance)
     @has_chosen(samples, result, k, color)
   }
 
   prove every k in 0..lanes {
-    first = color_in(middles.colors, k)
+    first = color_in(firsts.colors, k)
     samples.of(k).size == samples.frames
-      and (2 * middles.agreeing[k] <= samples.frames
+      and (2 * firsts.agreeing[k] <= samples.frames
         or rules.commonest(samples.of(k), first, @tolerance) == first)
   } by {
     everyone_is_each_frame(samples, k)
   }
 
-  if middles.have_majorities(samples.frames) { return middles }
+  if firsts.have_majorities(samples.frames) { return firsts }
 
   prove every k in 0..lanes {
     all = samples.of(k)
@@ -173,12 +172,12 @@ pub simd fn Chooser.prefer_commonest<bits>(
 
   enough = u32(majority(samples.frames))
   wins = row_of(k => {
-    all_or_none((middles.agreeing[k] < enough) & (candidates.agreeing[k] > middles.agreeing[k]))
+    all_or_none((firsts.agreeing[k] < enough) & (candidates.agreeing[k] > firsts.agreeing[k]))
   })
 
-  colors = middles.replaced_by(candidates, wins).colors
+  colors = firsts.replaced_by(candidates, wins).colors
   prove every k in 0..lanes {
-    color = rules.commonest(samples.of(k), color_in(middles.colors, k), @tolerance)
+    color = rules.commonest(samples.of(k), color_in(firsts.colors, k), @tolerance)
     is_color(colors, k, color) and samples.of(k).has(color)
   }
 
@@ -226,7 +225,7 @@ fn better(median: Choice, stand_in: Choice, frames: FrameCount, window: u16) -> 
 
   claim result.agreeing >= median.agreeing
 
-  // So `choose` can skip a batch with no doubts, and a pixel never depends on its neighbors.
+  // So `first_choices` can skip a batch with no doubts, and a pixel never depends on its neighbors.
   claim if 2 * median.agreeing > frames { result == median }
 
   is_better = median.is_doubtful(frames)

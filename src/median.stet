@@ -11,7 +11,7 @@ import ./planes {
   row_of, size_of, value_of, zeros,
 }
 import ./rules {
-  Order, is_within, luma, median, median_is_its_own_peer, middle, middle_exists, middle_is,
+  Order, is_within, luma, median, median_is_its_own_peer, median_in, median_exists, median_is,
   peers_of, place, stand_in,
 }
 import ./selection { break_tie, is_selection, select }
@@ -99,7 +99,7 @@ pub simd fn Selector.medians_among<bits>(
     narrows_colors(samples, @brightness, k, :brightness, start, brightness[k], first)
     narrows_colors(samples, samples.channel(0), k, :red, first, red[k], second)
     narrows_colors(samples, samples.channel(2), k, :blue, second, blue[k], third)
-    finds_middle(
+    finds_median(
       :by_brightness,
       [start.at(samples, k), first.at(samples, k), second.at(samples, k), third.at(samples, k)],
       [brightness[k], red[k], blue[k]],
@@ -143,7 +143,7 @@ pub simd fn Selector.stand_ins<bits>(edit self, samples: Samples<bits>, window: 
     narrows_colors(samples, samples.channel(0), k, :red, start, red[k], first)
     narrows_colors(samples, samples.channel(1), k, :green, first, green[k], second)
     narrows_colors(samples, samples.channel(2), k, :blue, second, blue[k], third)
-    finds_middle(
+    finds_median(
       :by_channels,
       [start.at(samples, k), first.at(samples, k), second.at(samples, k), third.at(samples, k)],
       [red[k], green[k], blue[k]],

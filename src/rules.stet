@@ -27,7 +27,7 @@ pub spec fn place(color: Color, order: Order) -> Int {
 }
 
 // Whether sorting the samples would put this color in the middle, or first of the two middle ones.
-pub spec fn is_middle(samples: [Color], order: Order, color: Color) -> Bool {
+pub spec fn is_median_in(samples: [Color], order: Order, color: Color) -> Bool {
   samples.has(color)
     and samples.count(sample => place(sample, order) < place(color, order))
       <= (samples.size - 1) / 2
@@ -36,14 +36,14 @@ pub spec fn is_middle(samples: [Color], order: Order, color: Color) -> Bool {
 }
 
 // Unless there are no samples, just one color is in the middle.
-pub spec fn middle(samples: [Color], order: Order) -> Color {
+pub spec fn median_in(samples: [Color], order: Order) -> Color {
   opaque
 
-  samples.first_where(color => is_middle(samples, order, color))
+  samples.first_where(color => is_median_in(samples, order, color))
     else Color { red: 0, green: 0, blue: 0 }
 }
 
-pub spec fn median(samples: [Color]) -> Color { middle(samples, :by_brightness) }
+pub spec fn median(samples: [Color]) -> Color { median_in(samples, :by_brightness) }
 
 pub spec fn is_within(a: Int, b: Int, reach: Int) -> Bool { b - reach <= a <= b + reach }
 
@@ -57,28 +57,28 @@ pub spec fn agreeing_with(samples: [Color], color: Color, tolerance: Int) -> [Co
   samples.filter(sample => agrees(sample, color, tolerance))
 }
 
+// How many of the samples agree with a color.
+pub spec fn support(samples: [Color], color: Color, tolerance: Int) -> Int {
+  agreeing_with(samples, color, tolerance).size
+}
+
 // The samples that are as bright as a color, to within the window.
 pub spec fn peers_of(samples: [Color], color: Color, window: Int) -> [Color] {
   samples.filter(sample => is_within(luma(sample), luma(color), 256 * window))
 }
 
 pub spec fn stand_in(samples: [Color], window: Int) -> Color {
-  middle(peers_of(samples, median(samples), window), :by_channels)
+  median_in(peers_of(samples, median(samples), window), :by_channels)
 }
 
-// The sample that stands for a pixel. NOTES.md says why that isn't always the median.
-pub spec fn choice(samples: [Color], tolerance: Int, window: Int) -> Color {
-  (first, second) = (median(samples), stand_in(samples, window))
-  support = agreeing_with(samples, first, tolerance).size
-  is_replaced = 2 * support <= samples.size
-    and agreeing_with(samples, second, tolerance).size > support
-    and not agrees(second, first, window)
-  if is_replaced { second } else { first }
-}
-
-// How many of the samples agree with a color.
-pub spec fn support(samples: [Color], color: Color, tolerance: Int) -> Int {
-  agreeing_with(samples, color, tolerance).size
+// The median, unless it has no majority, and its stand-in is another color with more support.
+// src/choice.stet says why.
+pub spec fn median_or_stand_in(samples: [Color], tolerance: Int, window: Int) -> Color {
+  (usual, other) = (median(samples), stand_in(samples, window))
+  is_better = 2 * support(samples, usual, tolerance) <= samples.size
+    and support(samples, other, tolerance) > support(samples, usual, tolerance)
+    and not agrees(other, usual, window)
+  if is_better { other } else { usual }
 }
 
 // More samples agree with this color than with the other, or as many and it's no brighter.
@@ -104,7 +104,7 @@ pub spec fn candidate(samples: [Color], tolerance: Int) -> Color {
   median(agreeing_with(samples, leader(samples, tolerance), tolerance))
 }
 
-// What `--choose commonest` makes of the choice of `--choose middle`.
+// The first choice, unless it has no majority, and the candidate has more support.
 pub spec fn commonest(samples: [Color], first: Color, tolerance: Int) -> Color {
   opaque
 
@@ -145,30 +145,33 @@ pub spec fn average(samples: [Color]) -> Color {
 // The tolerance, in the units of frames whose full brightness is `top`.
 pub spec fn tolerance_of(policy: Policy, top: u16) -> Int { Int(policy.tolerance) * top / 255 }
 
-pub spec fn middle_choice(samples: [Color], policy: Policy, top: u16) -> Color {
+// The first step, which is the only one with `--choose middle`.
+pub spec fn first_choice(samples: [Color], policy: Policy, top: u16) -> Color {
   tolerance = tolerance_of(policy, top)
-  choice(samples, tolerance, min(Int(top) / 255, tolerance))
+  median_or_stand_in(samples, tolerance, min(Int(top) / 255, tolerance))
 }
 
-pub spec fn chosen(samples: [Color], policy: Policy, top: u16) -> Color {
-  first = middle_choice(samples, policy, top)
+// The sample that stands for a pixel, which is also called its chosen one.
+pub spec fn final_choice(samples: [Color], policy: Policy, top: u16) -> Color {
+  first = first_choice(samples, policy, top)
   match policy.choose {
     :middle => first
     :commonest => commonest(samples, first, tolerance_of(policy, top))
   }
 }
 
+// Whether `--choose commonest` took another color. A stand-in doesn't count.
 pub spec fn is_replaced(samples: [Color], policy: Policy, top: u16) -> Bool {
-  chosen(samples, policy, top) != middle_choice(samples, policy, top)
+  final_choice(samples, policy, top) != first_choice(samples, policy, top)
 }
 
 pub spec fn inliers(samples: [Color], policy: Policy, top: u16) -> [Color] {
-  agreeing_with(samples, chosen(samples, policy, top), tolerance_of(policy, top))
+  agreeing_with(samples, final_choice(samples, policy, top), tolerance_of(policy, top))
 }
 
 pub spec fn picture_pixel(samples: [Color], policy: Policy, top: u16) -> Color {
   match policy.mode {
-    :median => chosen(samples, policy, top)
+    :median => final_choice(samples, policy, top)
     :mean => average(inliers(samples, policy, top))
   }
 }
@@ -187,7 +190,7 @@ pub spec fn is_close_call(samples: [Color], policy: Policy, top: u16) -> Bool {
   policy.choose is :commonest
     and agreeing >= policy.min_agreeing
     and 2 * agreeing <= samples.size
-    and has_rival(samples, chosen(samples, policy, top), tolerance_of(policy, top))
+    and has_rival(samples, final_choice(samples, policy, top), tolerance_of(policy, top))
 }
 
 pub spec fn map_pixel(samples: [Color], policy: Policy, top: u16) -> Color {
@@ -211,7 +214,7 @@ pub proof fn median_mode_gives_a_middling_sample(samples: [Color], policy: Polic
 
   some_sample_agrees(samples, policy, top)
   tolerance = tolerance_of(policy, top)
-  choice_is_a_peer(samples, tolerance, min(Int(top) / 255, tolerance))
+  first_choice_is_a_peer(samples, tolerance, min(Int(top) / 255, tolerance))
   if policy.choose is :middle {
     median_splits(samples, luma(pixel) - level, luma(pixel) + level)
   }
@@ -224,16 +227,16 @@ pub proof fn frame_order_changes_nothing(a: [Color], b: [Color], policy: Policy,
   claim is_replaced(a, policy, top) == is_replaced(b, policy, top)
 
   tolerance = tolerance_of(policy, top)
-  choice_ignores_order(a, b, tolerance, min(Int(top) / 255, tolerance))
-  commonest_ignores_order(a, b, middle_choice(a, policy, top), tolerance)
-  rivals_ignore_order(a, b, chosen(a, policy, top), tolerance)
-  agreement_ignores_order(a, b, chosen(a, policy, top), tolerance)
+  first_choice_ignores_order(a, b, tolerance, min(Int(top) / 255, tolerance))
+  commonest_ignores_order(a, b, first_choice(a, policy, top), tolerance)
+  rivals_ignore_order(a, b, final_choice(a, policy, top), tolerance)
+  agreement_ignores_order(a, b, final_choice(a, policy, top), tolerance)
   average_ignores_order(inliers(a, policy, top), inliers(b, policy, top))
 }
 
 // A pixel is flagged exactly when too few samples agree with the chosen one.
 pub proof fn flags_are_for_too_few(samples: [Color], policy: Policy, top: u16) {
-  spec color = chosen(samples, policy, top)
+  spec color = final_choice(samples, policy, top)
   spec agreeing = samples.count(sample => agrees(sample, color, tolerance_of(policy, top)))
   claim (map_pixel(samples, policy, top) == Color { red: 255, green: 0, blue: 0 })
     == (agreeing < policy.min_agreeing)
@@ -251,7 +254,7 @@ pub proof fn no_agreement_is_flagged(samples: [Color], policy: Policy, top: u16)
   claim map_pixel(samples, policy, top) == Color { red: 255, green: 0, blue: 0 }
 
   some_sample_agrees(samples, policy, top)
-  color = chosen(samples, policy, top)
+  color = final_choice(samples, policy, top)
   if samples.find(color) is some(at) {
     // No sample before the chosen one agrees with it,
     count_range(samples[..at], sample => agrees(sample, color, tolerance))
@@ -284,7 +287,7 @@ pub proof fn commonest_does_no_harm(samples: [Color], usual: Policy, asked: Poli
 // No passer-by replaces a color that more than half of the frames have.
 pub proof fn majority_is_chosen(samples: [Color], color: Color, policy: Policy, top: u16) {
   require 2 * samples.count(sample => sample == color) > samples.size
-  claim chosen(samples, policy, top) == color
+  claim final_choice(samples, policy, top) == color
 
   majority_is_median(samples, color)
   count_grows(
@@ -299,10 +302,10 @@ pub proof fn outliers_never_tint(samples: [Color], policy: Policy, top: u16) {
   require samples.size > 0
 
   spec tolerance = tolerance_of(policy, top)
-  claim agrees(picture_pixel(samples, policy, top), chosen(samples, policy, top), tolerance)
+  claim agrees(picture_pixel(samples, policy, top), final_choice(samples, policy, top), tolerance)
 
   some_sample_agrees(samples, policy, top)
-  average_agrees(inliers(samples, policy, top), chosen(samples, policy, top), tolerance)
+  average_agrees(inliers(samples, policy, top), final_choice(samples, policy, top), tolerance)
 }
 
 // No channel of the picture is above a limit that all of the samples keep to.

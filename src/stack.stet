@@ -158,34 +158,34 @@ fn finish<bits>(
 
   prove every k in 0..lanes {
     all = samples.of(k)
-    first = rules.middle_choice(all, policy, max_value)
+    first = rules.first_choice(all, policy, max_value)
     agreeing = inliers(all, policy, max_value).size
     all.size == samples.frames
       and all.has(first)
-      and all.has(rules.chosen(all, policy, max_value))
+      and all.has(rules.final_choice(all, policy, max_value))
       and 1 <= agreeing <= samples.frames
       and agreeing >= rules.support(all, first, tolerance)
       and is_replaced(all, policy, max_value) == (agreeing > rules.support(all, first, tolerance))
   } by {
     everyone_is_each_frame(samples, k)
-    rules.choice_is_a_peer(samples.of(k), tolerance, chooser.window)
+    rules.first_choice_is_a_peer(samples.of(k), tolerance, chooser.window)
     rules.some_sample_agrees(samples.of(k), policy, max_value)
   }
 
-  middles = chooser.choose(samples)
+  firsts = chooser.first_choices(samples)
   prove every k in 0..lanes {
-    color_in(middles.colors, k) == rules.middle_choice(samples.of(k), policy, max_value)
+    color_in(firsts.colors, k) == rules.first_choice(samples.of(k), policy, max_value)
   }
 
   var finished = match policy.choose {
-    :middle => Finished { colors: middles.colors, agreeing: middles.agreeing }
+    :middle => Finished { colors: firsts.colors, agreeing: firsts.agreeing }
     :commonest => {
-      choices = chooser.prefer_commonest(samples, middles)
+      choices = chooser.prefer_commonest(samples, firsts)
       Finished {
         colors: choices.colors,
         agreeing: choices.agreeing,
         // A choice is only replaced by one that more frames agree with.
-        is_replaced: row_of(k => all_or_none(choices.agreeing[k] > middles.agreeing[k])),
+        is_replaced: row_of(k => all_or_none(choices.agreeing[k] > firsts.agreeing[k])),
         is_close_call: close_calls(samples, choices, chooser.tolerance, policy.min_agreeing),
       }
     }

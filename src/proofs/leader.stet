@@ -37,7 +37,7 @@ pub proof fn candidate_is_a_sample(samples: [Color], tolerance: Int) {
   claim samples.has(candidate(samples, tolerance))
 
   leader_exists(samples, tolerance)
-  middle_exists(agreeing_with(samples, leader(samples, tolerance), tolerance), :by_brightness)
+  median_exists(agreeing_with(samples, leader(samples, tolerance), tolerance), :by_brightness)
 }
 
 pub proof fn commonest_is_a_sample(samples: [Color], first: Color, tolerance: Int) {
@@ -77,7 +77,7 @@ proof fn commonest_ignores_order(a: [Color], b: [Color], first: Color, tolerance
   leader_ignores_order(a, b, tolerance)
   color = leader(a, tolerance)
   agreement_ignores_order(a, b, color, tolerance)
-  middle_ignores_order(
+  median_ignores_order(
     agreeing_with(a, color, tolerance),
     agreeing_with(b, color, tolerance),
     :by_brightness,

@@ -1,4 +1,4 @@
-// Why three selections in a row find the middle color.
+// Why three selections in a row find the median.
 part of median
 
 // What a selection goes by.
@@ -114,7 +114,7 @@ proof fn compares_by_keys(a: Color, b: Color, order: Order) {
   claim (place(a, order) == place(b, order)) == (of_a == of_b)
 }
 
-proof fn finds_middle(order: Order, pools: [Pool], found: [Int]) {
+proof fn finds_median(order: Order, pools: [Pool], found: [Int]) {
   spec keys = keys_of(order)
 
   require pools.size == 4, found.size == 3, pools[0].rank == (pools[0].colors.size - 1) / 2
@@ -122,7 +122,7 @@ proof fn finds_middle(order: Order, pools: [Pool], found: [Int]) {
   require is_narrowing(pools[1], keys[1], found[1], pools[2])
   require is_narrowing(pools[2], keys[2], found[2], pools[3])
 
-  spec color = middle(pools[0].colors, order)
+  spec color = median_in(pools[0].colors, order)
   claim key_of(color, keys[0]) == found[0]
     and key_of(color, keys[1]) == found[1]
     and key_of(color, keys[2]) == found[2]
@@ -131,7 +131,7 @@ proof fn finds_middle(order: Order, pools: [Pool], found: [Int]) {
   prove pools[2].colors.has(last) and key_of(last, keys[2]) == found[2]
   prove pools[1].colors.has(last) and key_of(last, keys[1]) == found[1]
   counts_by_keys(pools[0].colors, order, keys, last)
-  middle_is(pools[0].colors, order, last)
+  median_is(pools[0].colors, order, last)
 }
 
 proof fn near_are_peers<bits, width>(
@@ -156,7 +156,7 @@ proof fn near_are_peers<bits, width>(
   claim size_of(near, lane) == samples.among(near, lane).size > 0
 
   everyone_is_each_frame(samples, lane)
-  middle_exists(samples.of(lane), :by_brightness)
+  median_exists(samples.of(lane), :by_brightness)
   samples_fit(samples, samples.everyone, lane)
   among_filters(
     samples,

@@ -1,4 +1,4 @@
-// Why there's just one middle color, and what follows from that.
+// Why there's just one median, and what follows from that.
 part of rules
 
 pub proof fn count_grows<T: Exact>(items: [T], fewer: fn(T) -> Bool, more: fn(T) -> Bool) {
@@ -6,33 +6,33 @@ pub proof fn count_grows<T: Exact>(items: [T], fewer: fn(T) -> Bool, more: fn(T)
   claim items.count(fewer) <= items.count(more)
 }
 
-proof fn one_middle(samples: [Color], order: Order, a: Color, b: Color) {
-  require is_middle(samples, order, a), is_middle(samples, order, b)
+proof fn one_median(samples: [Color], order: Order, a: Color, b: Color) {
+  require is_median_in(samples, order, a), is_median_in(samples, order, b)
   claim place(a, order) >= place(b, order)
 }
 
-pub proof fn middle_is(samples: [Color], order: Order, color: Color) {
-  require is_middle(samples, order, color)
-  claim middle(samples, order) == color
+pub proof fn median_is(samples: [Color], order: Order, color: Color) {
+  require is_median_in(samples, order, color)
+  claim median_in(samples, order) == color
 
-  found = middle(samples, order)
+  found = median_in(samples, order)
 
   // Neither comes before the other, and different colors never tie.
-  one_middle(samples, order, color, found)
-  one_middle(samples, order, found, color)
+  one_median(samples, order, color, found)
+  one_median(samples, order, found, color)
 }
 
 // Lowers the limit until no more than half of the samples are below it.
-proof fn middle_is_below(samples: [Color], order: Order, limit: Int) {
+proof fn median_is_below(samples: [Color], order: Order, limit: Int) {
   require samples.size > 0
   require samples.count(sample => place(sample, order) < limit) > (samples.size - 1) / 2
   decreases max(limit, 0)
-  claim is_middle(samples, order, middle(samples, order))
+  claim is_median_in(samples, order, median_in(samples, order))
 
   count_range(samples, sample => place(sample, order) < limit)
   prove limit > 0
   if samples.count(sample => place(sample, order) < limit - 1) > (samples.size - 1) / 2 {
-    middle_is_below(samples, order, limit - 1)
+    median_is_below(samples, order, limit - 1)
   } else if samples.first_where(sample => place(sample, order) == limit - 1) is some(color) {
     count_same(
       samples,
@@ -47,27 +47,31 @@ proof fn middle_is_below(samples: [Color], order: Order, limit: Int) {
   }
 }
 
-pub proof fn middle_exists(samples: [Color], order: Order) {
+pub proof fn median_exists(samples: [Color], order: Order) {
   require samples.size > 0
-  claim is_middle(samples, order, middle(samples, order))
+  claim is_median_in(samples, order, median_in(samples, order))
 
-  middle_is_below(samples, order, 1 << 56)
+  median_is_below(samples, order, 1 << 56)
 }
 
 pub proof fn median_is_its_own_peer(samples: [Color], window: Int) {
   require samples.size > 0, window >= 0
   claim peers_of(samples, median(samples), window).size > 0
 
-  middle_exists(samples, :by_brightness)
+  median_exists(samples, :by_brightness)
 }
 
-pub proof fn choice_is_a_peer(samples: [Color], tolerance: Int, window: Int) {
+pub proof fn first_choice_is_a_peer(samples: [Color], tolerance: Int, window: Int) {
   require samples.size > 0, window >= 0
   claim samples.has(median(samples)) and samples.has(stand_in(samples, window))
-  claim samples.has(choice(samples, tolerance, window))
-  claim is_within(luma(choice(samples, tolerance, window)), luma(median(samples)), 256 * window)
+  claim samples.has(median_or_stand_in(samples, tolerance, window))
+  claim is_within(
+    luma(median_or_stand_in(samples, tolerance, window)),
+    luma(median(samples)),
+    256 * window,
+  )
 
-  middle_exists(peers_of(samples, median(samples), window), :by_channels)
+  median_exists(peers_of(samples, median(samples), window), :by_channels)
 }
 
 proof fn median_splits(samples: [Color], low: Int, high: Int) {
@@ -75,7 +79,7 @@ proof fn median_splits(samples: [Color], low: Int, high: Int) {
   claim 2 * samples.count(sample => luma(sample) < low) < samples.size
   claim 2 * samples.count(sample => luma(sample) > high) <= samples.size
 
-  middle_exists(samples, :by_brightness)
+  median_exists(samples, :by_brightness)
   center = place(median(samples), :by_brightness)
   count_grows(
     samples,
@@ -88,17 +92,17 @@ proof fn majority_is_median(samples: [Color], color: Color) {
   require 2 * samples.count(sample => sample == color) > samples.size
   claim median(samples) == color
 
-  middle_is(samples, :by_brightness, color)
+  median_is(samples, :by_brightness, color)
 }
 
-proof fn middle_ignores_order(a: [Color], b: [Color], order: Order) {
+proof fn median_ignores_order(a: [Color], b: [Color], order: Order) {
   require is_permutation(a, b)
-  claim middle(a, order) == middle(b, order)
+  claim median_in(a, order) == median_in(b, order)
 
   if a.size > 0 {
-    middle_exists(a, order)
-    color = middle(a, order)
-    middle_is(b, order, color)
+    median_exists(a, order)
+    color = median_in(a, order)
+    median_is(b, order, color)
   }
 }
 
@@ -109,12 +113,12 @@ proof fn agreement_ignores_order(a: [Color], b: [Color], color: Color, tolerance
   claim is_permutation(of_a, of_b) and of_a.size == of_b.size
 }
 
-proof fn choice_ignores_order(a: [Color], b: [Color], tolerance: Int, window: Int) {
+proof fn first_choice_ignores_order(a: [Color], b: [Color], tolerance: Int, window: Int) {
   require is_permutation(a, b)
-  claim choice(a, tolerance, window) == choice(b, tolerance, window)
+  claim median_or_stand_in(a, tolerance, window) == median_or_stand_in(b, tolerance, window)
 
   color = median(a)
-  middle_ignores_order(peers_of(a, color, window), peers_of(b, color, window), :by_channels)
+  median_ignores_order(peers_of(a, color, window), peers_of(b, color, window), :by_channels)
   agreement_ignores_order(a, b, color, tolerance)
 }
 
@@ -143,10 +147,10 @@ proof fn average_agrees(samples: [Color], color: Color, tolerance: Int) {
 
 pub proof fn some_sample_agrees(samples: [Color], policy: Policy, top: u16) {
   require samples.size > 0
-  claim samples.has(chosen(samples, policy, top))
+  claim samples.has(final_choice(samples, policy, top))
   claim 1 <= inliers(samples, policy, top).size <= samples.size
 
   tolerance = tolerance_of(policy, top)
-  choice_is_a_peer(samples, tolerance, min(Int(top) / 255, tolerance))
-  commonest_is_a_sample(samples, middle_choice(samples, policy, top), tolerance)
+  first_choice_is_a_peer(samples, tolerance, min(Int(top) / 255, tolerance))
+  commonest_is_a_sample(samples, first_choice(samples, policy, top), tolerance)
 }

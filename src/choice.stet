@@ -15,9 +15,6 @@ import ./rules { agreeing_with, agrees, median_or_stand_in, first_choice_is_a_pe
 import ./strip { FrameCount }
 import ./tile { Colors, Samples, color_at, color_in, everyone_is_each_frame, is_color }
 
-// A sample, and the number of frames that agree with it.
-data Choice { color: Color, agreeing: FrameCount }
-
 // A color for each pixel of a batch, and the number of frames that agree with its chosen sample.
 pub data Choices { colors: Colors, agreeing: Row }
 
@@ -62,8 +59,22 @@ inline fn Choices.have_majorities(self, frames: FrameCount) -> Bool {
   fewest >= majority(frames)
 }
 
+// Whether the other's color has no majority in this lane, and more frames agree with this one's.
+inline fn Choices.outvotes(self, other: Choices, lane: Lane, frames: FrameCount) -> Bool {
+  // So no pixel loses support, and a batch that has all of its majorities can be left as it is.
+  claim result == (2 * other.agreeing[lane] <= frames and @agreeing[lane] > other.agreeing[lane])
+
+  (other.agreeing[lane] < u32(majority(frames))) & (@agreeing[lane] > other.agreeing[lane])
+}
+
 // Takes the other's color and count in each lane where `wins` isn't 0.
 pub inline fn Choices.replaced_by(self, other: Choices, wins: Row) -> Choices {
+  claim every k in 0..lanes {
+    winner = if wins[k] != 0 { other } else { self }
+    color_in(result.colors, k) == color_in(winner.colors, k)
+      and result.agreeing[k] == winner.agreeing[k]
+  }
+
   Choices {
     colors: [
       pick(wins, other.colors[0], @colors[0]),
@@ -111,15 +122,11 @@ pub simd fn Chooser.first_choices<bits>(edit self, samples: Samples<bits>) -> Ch
     stand_ins.has(k, rules.stand_in(samples.of(k), @window), samples.of(k), @tolerance)
   }
 
-  var colors = [zeros; 3]
-  for k in 0..lanes {
-    invariant every done in 0..k {
-      is_color(colors, done, median_or_stand_in(samples.of(done), @tolerance, @window))
-    }
-
-    Choice { color, .. } = better(medians.at(k), stand_ins.at(k), samples.frames, @window)
-    prove color == median_or_stand_in(samples.of(k), @tolerance, @window)
-    (colors[0][k], colors[1][k], colors[2][k]) = (color.red, color.green, color.blue)
+  wins =
+    row_of(k => all_or_none(is_better_stand_in(stand_ins, medians, k, samples.frames, @window)))
+  colors = medians.replaced_by(stand_ins, wins).colors
+  prove every k in 0..lanes {
+    is_color(colors, k, median_or_stand_in(samples.of(k), @tolerance, @window))
   }
 
   @poll(samples, colors)
@@ -170,11 +177,7 @@ pub simd fn Chooser.prefer_commonest<bits>(
     candidates.has(k, rules.candidate(samples.of(k), @tolerance), samples.of(k), @tolerance)
   }
 
-  enough = u32(majority(samples.frames))
-  wins = row_of(k => {
-    all_or_none((firsts.agreeing[k] < enough) & (candidates.agreeing[k] > firsts.agreeing[k]))
-  })
-
+  wins = row_of(k => all_or_none(candidates.outvotes(firsts, k, samples.frames)))
   colors = firsts.replaced_by(candidates, wins).colors
   prove every k in 0..lanes {
     color = rules.commonest(samples.of(k), color_in(firsts.colors, k), @tolerance)
@@ -203,33 +206,19 @@ inline fn Chooser.poll<bits>(edit self, samples: Samples<bits>, colors: Colors) 
   Choices { colors, agreeing: poll(samples, samples.everyone, colors, @tolerance, edit @agreeing) }
 }
 
-// A color that's one of the samples agrees with itself, so its count is at least 1.
-inline fn Choices.at(self, lane: Size) -> Choice {
-  Choice { color: color_at(@colors, lane), agreeing: @agreeing[lane] }
-}
-
-fn Choice.is_doubtful(self, frames: FrameCount) -> Bool { @agreeing < majority(frames) }
-
 // The stand-in has to have more support, and be another color: not just the median's, made lighter
 // or darker within the window that it came from.
-fn better(median: Choice, stand_in: Choice, frames: FrameCount, window: u16) -> Choice {
-  claim result == median or result == stand_in
+inline fn is_better_stand_in(
+  stand_ins: Choices,
+  medians: Choices,
+  lane: Lane,
+  frames: FrameCount,
+  window: u16,
+) -> Bool {
   claim result
-    == if 2 * median.agreeing <= frames
-        and stand_in.agreeing > median.agreeing
-        and not agrees(stand_in.color, median.color, window) {
-          stand_in
-        } else {
-          median
-        }
+    == (stand_ins.outvotes(medians, lane, frames)
+      and not agrees(color_in(stand_ins.colors, lane), color_in(medians.colors, lane), window))
 
-  claim result.agreeing >= median.agreeing
-
-  // So `first_choices` can skip a batch with no doubts, and a pixel never depends on its neighbors.
-  claim if 2 * median.agreeing > frames { result == median }
-
-  is_better = median.is_doubtful(frames)
-    and stand_in.agreeing > median.agreeing
-    and stand_in.color.distance(median.color) > window
-  if is_better { stand_in } else { median }
+  distance = color_at(stand_ins.colors, lane).distance(color_at(medians.colors, lane))
+  stand_ins.outvotes(medians, lane, frames) & (distance > window)
 }

@@ -1,13 +1,12 @@
-// Chooses the sample that stands for each pixel of a batch.
+// Makes the first choice of a sample for each pixel of a batch.
 //
 // That's the median, with one exception. At about one busy pixel in a hundred, the brightness of
 // somebody's coat falls in the very middle of the pavement's noise, and would leave a colored
 // speck. So if most frames disagree with the median, a sample that's just as bright may stand in.
 //
-// With `--choose commonest`, that choice may then give way to a color that more frames agree with.
+// With `--choose middle`, that choice is final. Otherwise src/commonest.stet may replace it.
 import ./agreement { poll }
 import ./color { Color }
-import ./commonest { leaders }
 import ./median { Selector }
 import ./planes { Lane, Plane, Row, all_or_none, group_frames, lanes, pick, row_of, zeros }
 import ./policy { majority }
@@ -48,7 +47,7 @@ pub spec fn Choices.has(self, lane: Lane, color: Color, samples: [Color], tolera
 }
 
 // Whether more than half of the frames agree with every pixel's color.
-inline fn Choices.have_majorities(self, frames: FrameCount) -> Bool {
+pub inline fn Choices.have_majorities(self, frames: FrameCount) -> Bool {
   claim if result {
     every k in 0..lanes { 2 * @agreeing[k] > frames }
   }
@@ -60,7 +59,7 @@ inline fn Choices.have_majorities(self, frames: FrameCount) -> Bool {
 }
 
 // Whether the other's color has no majority in this lane, and more frames agree with this one's.
-inline fn Choices.outvotes(self, other: Choices, lane: Lane, frames: FrameCount) -> Bool {
+pub inline fn Choices.outvotes(self, other: Choices, lane: Lane, frames: FrameCount) -> Bool {
   // So no pixel loses support, and a batch that has all of its majorities can be left as it is.
   claim result == (2 * other.agreeing[lane] <= frames and @agreeing[lane] > other.agreeing[lane])
 
@@ -132,61 +131,6 @@ pub simd fn Chooser.first_choices<bits>(edit self, samples: Samples<bits>) -> Ch
   @poll(samples, colors)
 }
 
-// Where no majority agrees with a pixel's choice, replaces it with the median of the samples that
-// agree with their leader, if more agree with that. Call it after `first_choices`, with what that
-// returned.
-pub simd fn Chooser.prefer_commonest<bits>(
-  edit self,
-  samples: Samples<bits>,
-  firsts: Choices,
-) -> Choices {
-  proved require @agreeing.size == samples.everyone.size
-  proved require every k in 0..lanes { @has_chosen(samples, firsts, k, color_in(firsts.colors, k)) }
-
-  claim never panics
-  claim @tolerance == old @tolerance and @window == old @window
-  claim @agreeing.size == old @agreeing.size
-  claim every k in 0..lanes {
-    color = rules.commonest(samples.of(k), color_in(firsts.colors, k), @tolerance)
-    @has_chosen(samples, result, k, color)
-  }
-
-  prove every k in 0..lanes {
-    first = color_in(firsts.colors, k)
-    samples.of(k).size == samples.frames
-      and (2 * firsts.agreeing[k] <= samples.frames
-        or rules.commonest(samples.of(k), first, @tolerance) == first)
-  } by {
-    everyone_is_each_frame(samples, k)
-  }
-
-  if firsts.have_majorities(samples.frames) { return firsts }
-
-  prove every k in 0..lanes {
-    all = samples.of(k)
-    all.has(rules.leader(all, @tolerance))
-      and rules.support(all, rules.leader(all, @tolerance), @tolerance) > 0
-      and all.has(rules.candidate(all, @tolerance))
-  } by {
-    rules.candidate_is_a_sample(samples.of(k), @tolerance)
-  }
-
-  led = @poll(samples, leaders(samples, samples.everyone, @tolerance, edit @agreeing).colors)
-  candidates = @poll(samples, @selector.medians_among(samples, @agreeing, led.agreeing))
-  prove every k in 0..lanes {
-    candidates.has(k, rules.candidate(samples.of(k), @tolerance), samples.of(k), @tolerance)
-  }
-
-  wins = row_of(k => all_or_none(candidates.outvotes(firsts, k, samples.frames)))
-  colors = firsts.replaced_by(candidates, wins).colors
-  prove every k in 0..lanes {
-    color = rules.commonest(samples.of(k), color_in(firsts.colors, k), @tolerance)
-    is_color(colors, k, color) and samples.of(k).has(color)
-  }
-
-  @poll(samples, colors)
-}
-
 // A lane has this color, which is one of its samples, and the chooser has those that agree with it.
 pub spec fn Chooser.has_chosen<bits>(
   self,
@@ -200,11 +144,33 @@ pub spec fn Chooser.has_chosen<bits>(
     and samples.among(@agreeing, lane) == agreeing_with(samples.of(lane), color, @tolerance)
 }
 
-inline fn Chooser.poll<bits>(edit self, samples: Samples<bits>, colors: Colors) -> Choices {
+// Makes these colors the latest choices, and counts the samples that agree with them.
+pub inline fn Chooser.poll<bits>(edit self, samples: Samples<bits>, colors: Colors) -> Choices {
   proved require @agreeing.size == samples.everyone.size
 
   Choices { colors, agreeing: poll(samples, samples.everyone, colors, @tolerance, edit @agreeing) }
 }
+
+// Returns the median of the samples that agree with each pixel's color.
+pub inline fn Chooser.medians_near<bits>(
+  edit self,
+  samples: Samples<bits>,
+  colors: Colors,
+) -> Colors {
+  proved require @agreeing.size == samples.everyone.size
+  proved require every k in 0..lanes {
+    color = color_in(colors, k)
+    is_color(colors, k, color)
+      and samples.of(k).has(color)
+      and rules.support(samples.of(k), color, @tolerance) > 0
+  }
+
+  near = @poll(samples, colors)
+  @selector.medians_among(samples, @agreeing, near.agreeing)
+}
+
+// Lends the space of `agreeing`, to save allocating more. The next poll fills it again.
+pub inline fn Chooser.scratch<bits>(self) -> edit [Plane] { @agreeing[..] }
 
 // The stand-in has to have more support, and be another color: not just the median's, made lighter
 // or darker within the window that it came from.

@@ -5,7 +5,7 @@
 part proofs/commonest
 
 import ./agreement { poll }
-import ./choice { Choices }
+import ./choice { Choices, Chooser }
 import ./color { Color }
 import ./planes {
   Lane, Plane, Row, all_or_none, group_frames, has_frame, lanes, row_of, without, zeros,
@@ -20,9 +20,71 @@ import ./tile {
   is_color,
 }
 
+// Where no majority agrees with a pixel's first choice, replaces it with the median of the samples
+// that agree with their leader, if more agree with that. `firsts` is what the chooser just
+// returned.
+pub simd fn prefer_commonest<bits>(
+  samples: Samples<bits>,
+  firsts: Choices,
+  edit chooser: Chooser<bits>,
+) -> Choices {
+  proved require chooser.agreeing.size == samples.everyone.size
+  proved require every k in 0..lanes {
+    chooser.has_chosen(samples, firsts, k, color_in(firsts.colors, k))
+  }
+
+  claim never panics
+  claim chooser.tolerance == old chooser.tolerance and chooser.window == old chooser.window
+  claim chooser.agreeing.size == old chooser.agreeing.size
+  claim every k in 0..lanes {
+    color = rules.commonest(samples.of(k), color_in(firsts.colors, k), chooser.tolerance)
+    chooser.has_chosen(samples, result, k, color)
+  }
+
+  prove every k in 0..lanes {
+    first = color_in(firsts.colors, k)
+    samples.of(k).size == samples.frames
+      and (2 * firsts.agreeing[k] <= samples.frames
+        or rules.commonest(samples.of(k), first, chooser.tolerance) == first)
+  } by {
+    everyone_is_each_frame(samples, k)
+  }
+
+  if firsts.have_majorities(samples.frames) { return firsts }
+
+  prove every k in 0..lanes {
+    all = samples.of(k)
+    all.has(leader(all, chooser.tolerance))
+      and support(all, leader(all, chooser.tolerance), chooser.tolerance) > 0
+      and all.has(rules.candidate(all, chooser.tolerance))
+  } by {
+    rules.candidate_is_a_sample(samples.of(k), chooser.tolerance)
+  }
+
+  led = leaders(samples, samples.everyone, chooser.tolerance, edit chooser.scratch())
+  candidates = chooser.poll(samples, chooser.medians_near(samples, led.colors))
+  prove every k in 0..lanes {
+    candidates.has(
+      k,
+      rules.candidate(samples.of(k), chooser.tolerance),
+      samples.of(k),
+      chooser.tolerance,
+    )
+  }
+
+  wins = row_of(k => all_or_none(candidates.outvotes(firsts, k, samples.frames)))
+  colors = firsts.replaced_by(candidates, wins).colors
+  prove every k in 0..lanes {
+    color = rules.commonest(samples.of(k), color_in(firsts.colors, k), chooser.tolerance)
+    is_color(colors, k, color) and samples.of(k).has(color)
+  }
+
+  chooser.poll(samples, colors)
+}
+
 // Returns the voter that most voters agree with, and their number. Of several, it's the darkest. A
 // pixel that has no voters gets a count of 0. `agreeing` is scratch space.
-pub simd fn leaders<bits>(
+simd fn leaders<bits>(
   samples: Samples<bits>,
   voters: [Plane],
   tolerance: u16,

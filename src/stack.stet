@@ -4,7 +4,7 @@ part proofs/stack
 import ./agreement
 import ./choice { Chooser }
 import ./color { Color }
-import ./commonest { close_calls }
+import ./commonest { close_calls, prefer_commonest }
 import ./planes { Lane, Row, all_or_none, lanes, row_of, zeros }
 import ./policy { Policy, close_call_color, flag_color }
 import ./ppm { Depth, MaxValue, color_from }
@@ -180,7 +180,7 @@ fn finish<bits>(
   var finished = match policy.choose {
     :middle => Finished { colors: firsts.colors, agreeing: firsts.agreeing }
     :commonest => {
-      choices = chooser.prefer_commonest(samples, firsts)
+      choices = prefer_commonest(samples, firsts, edit chooser)
       Finished {
         colors: choices.colors,
         agreeing: choices.agreeing,

@@ -8,11 +8,18 @@ import ./color { Color }
 import ./model { plain_stack }
 import ./policy { ChoiceRule, Mode }
 import ./ppm { Format }
-import ./scenes { Low, Scene, Shoot, output_file, ppm_file, rgb }
+import ./scenes { Low, Shoot, output_file, rgb }
+
+const red = Color { red: 255, green: 0, blue: 0 }
+const yellow = Color { red: 255, green: 255, blue: 0 }
+
+fn gray(level: Int) -> Color { rgb(level, level, level) }
+
+fn on_machine(scene: fn()) { scenarios.run(main, autostart: false, scene) }
 
 // Three frames of two pixels. Someone passes the first pixel once, and the second is never still.
 fn with_square(scene: fn()) {
-  scenarios.run(main, autostart: false, () => {
+  on_machine(() => {
     write_file("a", "P6 2 1 255\naaa000")
     write_file("b", "P6 2 1 255\n~0~PPP")
     write_file("c", "P6 2 1 255\neeezzz")
@@ -20,14 +27,50 @@ fn with_square(scene: fn()) {
   })
 }
 
+// An output that's the size of those frames.
 fn two_pixels(raster: [u8]) -> List<u8> {
   concat(["P6\n# made by empty-square\n2 1\n255\n", raster])
 }
 
-// Returns the files' names.
-fn write_frames(scene: Scene) -> List<Text> {
-  for index, frame in scene.frames { write_file("f{index}", ppm_file(scene.format, frame)) }
-  List.filled_by(scene.frames.size, index => "f{index}")
+// A frame of one row for each of these, which are its bytes.
+fn row_frames(rows: [Str]) -> List<List<u8>> {
+  rows.map(row => concat(["P6\n{row.size / 3} 1\n255\n", row]))
+}
+
+// A frame of one gray pixel for each character.
+fn gray_frames(levels: Str) -> List<List<u8>> {
+  levels.bytes.map(level => concat(["P6\n1 1\n255\n", [level; 3]]))
+}
+
+// Writes frame-1.ppm and so on, and returns their names.
+fn write_shoot(files: [List<u8>]) -> List<Text> {
+  names = List.filled_by(files.size, index => "frame-{index + 1}.ppm")
+  for index, name in names { write_file(name, files[index]) }
+  names
+}
+
+// What a good run prints and saves.
+fn outcome(names: [Text], options: Str) -> (Text, List<u8>?, List<u8>?) {
+  result = run_command("{names.join(" ")} -o out -m map {options}")
+  expect result.exit_code == 0 and result.stderr == ""
+  (result.stdout, read_file_bytes("out"), read_file_bytes("map"))
+}
+
+// Expects this report, and one row of picture and map, with the frames given forward or backward.
+fn expect_stacked(files: [List<u8>], options: Str, report: Str, picture: [Color], map: [Color]) {
+  format = Format { width: picture.size, height: 1, max_value: 255 }
+  is_backward = each(false, true)
+  on_machine(() => {
+    var names = write_shoot(files)
+    if is_backward { names.reverse() }
+    (printed, saved_picture, saved_map) = outcome(names, options)
+    expect printed == report
+    expect saved_picture == output_file(format, picture) and saved_map == output_file(format, map)
+  })
+}
+
+fn expect_nothing_saved() {
+  expect read_file_bytes("out") is none and read_file_bytes("map") is none
 }
 
 test "a passer-by is removed, and a pixel that's never still is flagged" with scenarios {
@@ -65,24 +108,6 @@ test "the commonest color shows through a crowd, if more than a fifth agree" wit
   })
 }
 
-// Stacks frames of one row, each given as its bytes, and expects this report, picture and map.
-fn expect_stacked(rows: [Str], options: Str, report: Str, picture: [Color], map: [Color]) {
-  format = Format { width: picture.size, height: 1, max_value: 255 }
-  scenarios.run(main, autostart: false, () => {
-    for index, row in rows { write_file("f{index}", "P6\n{format.width} 1\n255\n{row}") }
-    names = List.filled_by(rows.size, index => "f{index}")
-    expect run_command("{names.join(" ")} -o out -m map {options}")
-      == CommandResult { stdout: report }
-    expect read_file_bytes("out") == output_file(format, picture)
-    expect read_file_bytes("map") == output_file(format, map)
-  })
-}
-
-fn gray(level: Int) -> Color { rgb(level, level, level) }
-
-const red = Color { red: 255, green: 0, blue: 0 }
-const yellow = Color { red: 255, green: 255, blue: 0 }
-
 test "pavement that three frames of seven show is only found by commonest" with scenarios {
   rows = ["zzz", "!!!", "ZZZ", "xxx", "444", "yyy", "GGG"]
   (choose, report, pixel, mark) = each(
@@ -95,26 +120,20 @@ test "pavement that three frames of seven show is only found by commonest" with 
     ("middle", "flagged 1 of 1 pixels, where fewer than 4 of 7 frames agree\n", gray(90), red),
   )
 
-  expect_stacked(rows, "--choose {choose}", report, [pixel], [mark])
+  expect_stacked(row_frames(rows), "--choose {choose}", report, [pixel], [mark])
 }
 
 test "of two colors that are as common, the darker wins a close call" with scenarios {
   report = "flagged 0 of 1 pixels, where fewer than 2 of 5 frames agree\n"
     + "replaced: 1; close calls: 1\n"
-  expect_stacked(
-    ["xxx", "(((", "PPP", "xxx", "((("],
-    "--choose commonest",
-    report,
-    [gray(40)],
-    [yellow],
-  )
+  expect_stacked(gray_frames("x(Px("), "--choose commonest", report, [gray(40)], [yellow])
 }
 
 test "a red pixel is no close call, but counts as replaced" with scenarios {
   report = "flagged 1 of 1 pixels, where fewer than 3 of 5 frames agree\n"
     + "replaced: 1; close calls: 0\n"
   expect_stacked(
-    ["xxx", "(((", "PPP", "xxx", "((("],
+    gray_frames("x(Px("),
     "--choose commonest --min-agreeing 3",
     report,
     [gray(40)],
@@ -126,7 +145,7 @@ test "a coat of middle brightness gives way to the mean of two grays" with scena
   report = "flagged 0 of 1 pixels, where fewer than 2 of 3 frames agree\n"
     + "replaced: 1; close calls: 0\n"
   expect_stacked(
-    ["hhh", "~_e", "ddd"],
+    row_frames(["hhh", "~_e", "ddd"]),
     "--choose commonest --mode mean",
     report,
     [gray(102)],
@@ -138,14 +157,26 @@ test "neither a majority nor a pixel where nothing agrees is replaced" with scen
   rows = ["xxxyyy", "(((!!!", "(((ccc", "xxxMMM", "(((777"]
   report = "flagged 1 of 2 pixels, where fewer than 2 of 5 frames agree\n"
     + "replaced: 0; close calls: 0\n"
-  expect_stacked(rows, "--choose commonest", report, [gray(40), gray(77)], [gray(102), red])
+  expect_stacked(
+    row_frames(rows),
+    "--choose commonest",
+    report,
+    [gray(40), gray(77)],
+    [gray(102), red],
+  )
 }
 
 test "with few frames, commonest still flags a pixel where no two agree" with scenarios {
   rows = ["(((ddd", "<<<ddd", "PPP(((", "dddFFF"]
   report = "flagged 1 of 2 pixels, where fewer than 2 of 4 frames agree\n"
     + "replaced: 1; close calls: 1\n"
-  expect_stacked(rows, "--choose commonest", report, [gray(60), gray(100)], [red, yellow])
+  expect_stacked(
+    row_frames(rows),
+    "--choose commonest",
+    report,
+    [gray(60), gray(100)],
+    [red, yellow],
+  )
 }
 
 test "one frame is only enough for commonest if that's asked for, or it's alone" with scenarios {
@@ -156,14 +187,20 @@ test "one frame is only enough for commonest if that's asked for, or it's alone"
   )
 
   report = "flagged {flags} frames agree\nreplaced: 0; close calls: 0\n"
-  expect_trial(gray_frames("xdP"), "--choose commonest {options}", report, [pixel], [mark])
+  expect_stacked(gray_frames("xdP"), "--choose commonest {options}", report, [pixel], [mark])
 }
 
 test "a rival is more than twice the tolerance away" with scenarios {
   rows = ["HHH(((", "(((III", "HHH(((", "(((III", "HHH(((", "(((III"]
   report = "flagged 0 of 2 pixels, where fewer than 2 of 6 frames agree\n"
     + "replaced: 0; close calls: 1\n"
-  expect_stacked(rows, "--choose commonest", report, [gray(40), gray(40)], [gray(128), yellow])
+  expect_stacked(
+    row_frames(rows),
+    "--choose commonest",
+    report,
+    [gray(40), gray(40)],
+    [gray(128), yellow],
+  )
 }
 
 test "both lines of the report have commas" with scenarios {
@@ -171,7 +208,7 @@ test "both lines of the report have commas" with scenarios {
   report = "flagged 0 of 1,204 pixels, where fewer than 2 of 5 frames agree\n"
     + "replaced: 1,204; close calls: 1,204\n"
   expect_stacked(
-    rows.map(row => row[..]),
+    row_frames(rows.map(row => row[..])),
     "--choose commonest",
     report,
     List.filled(1204, gray(40)),
@@ -183,39 +220,19 @@ test "any other choice is a mistake in the command line" with scenarios {
   with_square(() => {
     result = run_command("a -o out -m map --choose darkest")
     expect result.exit_code == 2 and result.stdout == "" and result.stderr.contains("--choose")
-    expect read_file_bytes("out") is none and read_file_bytes("map") is none
-  })
-}
-
-// Writes frame-01.ppm and so on, and returns their names.
-fn write_shoot(files: [Text]) -> List<Text> {
-  names = List.filled_by(files.size, index => "frame-{(index + 1).zero_pad(2)}.ppm")
-  for index, name in names { write_file(name, files[index]) }
-  names
-}
-
-// A frame of one gray pixel for each character.
-fn gray_frames(levels: Str) -> List<Text> {
-  levels.char_list().map(level => "P6\n1 1\n255\n{level}{level}{level}")
-}
-
-// Expects this report, picture and map, with the frames given forward and backward.
-fn expect_trial(files: [Text], options: Str, report: Str, picture: [Color], map: [Color]) {
-  format = Format { width: picture.size, height: 1, max_value: 255 }
-  scenarios.run(main, autostart: false, () => {
-    names = write_shoot(files)
-    for given in [names, names.reversed()] {
-      expect run_command("{given.join(" ")} -o out.ppm -m map.ppm {options}")
-        == CommandResult { stdout: report }
-      expect read_file_bytes("out.ppm") == output_file(format, picture)
-      expect read_file_bytes("map.ppm") == output_file(format, map)
-    }
+    expect_nothing_saved()
   })
 }
 
 test "a trial uses the first frame and every Nth, and doesn't scale --min-agreeing" with scenarios {
   report = "flagged 0 of 1 pixels, where fewer than 3 of 3 frames agree\n"
-  expect_trial(gray_frames("d(<f~Me"), "--every 3 --min-agreeing 3", report, [gray(101)], [gray(0)])
+  expect_stacked(
+    gray_frames("d(<f~Me"),
+    "--every 3 --min-agreeing 3",
+    report,
+    [gray(101)],
+    [gray(0)],
+  )
 }
 
 test "a majority is of the frames that are used" with scenarios {
@@ -224,20 +241,20 @@ test "a majority is of the frames that are used" with scenarios {
     (1, "flagged 0 of 1 pixels, where fewer than 4 of 6 frames agree\n", gray(85)),
   )
 
-  expect_trial(gray_frames("(PPPxP"), "--every {step}", report, [gray(80)], [mark])
+  expect_stacked(gray_frames("(PPPxP"), "--every {step}", report, [gray(80)], [mark])
 }
 
 test "a step of the whole shoot or more uses just the first frame" with scenarios {
   step = each(3, 10, 65_536, Int.max_value())
   report = "flagged 0 of 1 pixels, where fewer than 1 of 1 frames agree\n"
-  expect_trial(gray_frames("(ZZ"), "--every {step}", report, [gray(40)], [gray(0)])
+  expect_stacked(gray_frames("(ZZ"), "--every {step}", report, [gray(40)], [gray(0)])
 }
 
 test "a trial can average the commonest color" with scenarios {
   report = "flagged 0 of 1 pixels, where fewer than 2 of 5 frames agree\n"
     + "replaced: 1; close calls: 1\n"
   options = "--every 2 --choose commonest --mode mean"
-  expect_trial(gray_frames("xP(PyP<PPP"), options, report, [gray(121)], [yellow])
+  expect_stacked(gray_frames("xP(PyP<PPP"), options, report, [gray(121)], [yellow])
 }
 
 test "a skipped frame may be damaged or of another size" with scenarios {
@@ -250,19 +267,25 @@ test "a skipped frame may be damaged or of another size" with scenarios {
   ]
 
   report = "flagged 1 of 2 pixels, where fewer than 2 of 2 frames agree\n"
-  expect_trial(files, "--every 3", report, [gray(50), gray(90)], [gray(0), red])
+  expect_stacked(
+    files.map(file => copy file.bytes),
+    "--every 3",
+    report,
+    [gray(50), gray(90)],
+    [gray(0), red],
+  )
 }
 
 test "a name that leads to nothing fails a trial that would skip it" with scenarios {
   name = each("mean", "more-*.ppm")
-  scenarios.run(main, autostart: false, () => {
+  on_machine(() => {
     names = write_shoot(gray_frames("xP("))
     expect run_command("{names.join(" ")} -o out -m map --every 2 {name}") == CommandResult {
       exit_code: 1,
       stderr: "empty-square: \"{name}\": no such file or folder\n",
     }
 
-    expect read_file_bytes("out") is none and read_file_bytes("map") is none
+    expect_nothing_saved()
   })
 }
 
@@ -277,11 +300,11 @@ test "a bad step, or more to agree than are used, is a mistake in the command li
     ("--every", "--every"),
   )
 
-  scenarios.run(main, autostart: false, () => {
+  on_machine(() => {
     names = write_shoot(gray_frames("PPPPPP"))
     result = run_command("{names.join(" ")} -o out -m map {options}")
     expect result.exit_code == 2 and result.stdout == "" and result.stderr.contains(message)
-    expect read_file_bytes("out") is none and read_file_bytes("map") is none
+    expect_nothing_saved()
   })
 }
 
@@ -297,8 +320,8 @@ test "any strip height and frame order gives the model's files" (
   expected = plain_stack(scene, Policy { mode, tolerance: 16, min_agreeing, choose })
   counts = expected.counts
   height = if strip_rows is some(rows) { "--strip-rows {rows}" } else { "" }
-  scenarios.run(main, autostart: false, () => {
-    var names = write_frames(scene), rng = random.new(shoot.seed)
+  on_machine(() => {
+    var names = write_shoot(scene.files()), rng = random.new(shoot.seed)
     rng.shuffle(edit names)
     options = "--mode {mode.name} --choose {choose.name} {height}"
     result = run_command("{names.join(" ")} -o out -m map {options}")
@@ -314,16 +337,9 @@ test "any strip height and frame order gives the model's files" (
   })
 }
 
-// What a good run prints and saves.
-fn outcome(names: [Text], options: Str) -> (Text, List<u8>?, List<u8>?) {
-  result = run_command("{names.join(" ")} -o out -m map {options}")
-  expect result.exit_code == 0
-  (result.stdout, read_file_bytes("out"), read_file_bytes("map"))
-}
-
 type SmallStep = Int where 1 <= it <= 12
 
-// The names aren't padded, so f10 would come before f2 if they were sorted as plain text.
+// The names aren't padded, so frame-10 would come before frame-2 if they were sorted as plain text.
 test "in any frame order, a trial is an ordinary run on the frames that it uses" (
   shoot: Shoot,
   mode: Mode,
@@ -331,8 +347,10 @@ test "in any frame order, a trial is an ordinary run on the frames that it uses"
   step: SmallStep,
 ) with scenarios {
   options = "--mode {mode.name} --choose {choose.name}"
-  scenarios.run(main, autostart: false, () => {
-    var names = write_frames(shoot.scene()), used = List<Text>(), rng = random.new(shoot.seed)
+  on_machine(() => {
+    var names = write_shoot(shoot.scene().files())
+    var used = List<Text>()
+    var rng = random.new(shoot.seed)
     for index, name in names {
       if index % step == 0 { used.push(name) } else { write_file(name, "damaged") }
     }
@@ -349,15 +367,15 @@ test "a file with two names takes two places in the shoot" with scenarios {
 
 test "a frame that's listed twice is a mistake, even if a trial skips it" with scenarios {
   step = each(1, 6)
-  scenarios.run(main, autostart: false, () => {
+  on_machine(() => {
     names = write_shoot(gray_frames("ddd(("))
-    expect run_command("{names.join(" ")} frame-04.ppm -o out -m map --every {step}")
+    expect run_command("{names.join(" ")} frame-4.ppm -o out -m map --every {step}")
       == CommandResult {
         exit_code: 2,
-        stderr: "empty-square: \"frame-04.ppm\" is listed twice (see --help)\n",
+        stderr: "empty-square: \"frame-4.ppm\" is listed twice (see --help)\n",
       }
 
-    expect read_file_bytes("out") is none and read_file_bytes("map") is none
+    expect_nothing_saved()
   })
 }
 
@@ -390,7 +408,7 @@ test "a frame that can't be used is named, and nothing is saved" with scenarios 
 
     expect run_command("a {name} c -o out -m map")
       == CommandResult { exit_code: 1, stderr: "empty-square: {message}\n" }
-    expect read_file_bytes("out") is none and read_file_bytes("map") is none
+    expect_nothing_saved()
   })
 }
 
@@ -414,7 +432,7 @@ test "an output can't be a frame or the other output" with scenarios {
     outputs = each("-o b -m map", "-o out -m ./b", "-o out -m ./out")
     expect run_command("a b c {outputs}").exit_code == 2
     expect read_file_bytes("b") == "P6 2 1 255\n~0~PPP".bytes
-    expect read_file_bytes("out") is none and read_file_bytes("map") is none
+    expect_nothing_saved()
   })
 }
 
@@ -424,23 +442,23 @@ test "an output can't be a frame that a trial skips" with scenarios {
     result = run_command("a b c {outputs} --every 2")
     expect result.exit_code == 2 and result.stderr.contains("both a frame and an output")
     expect read_file_bytes("b") == "P6 2 1 255\n~0~PPP".bytes
-    expect read_file_bytes("out") is none and read_file_bytes("map") is none
+    expect_nothing_saved()
   })
 }
 
 test "a frame that takes the place of a forgotten output's name is kept" with scenarios {
   outputs = each("-m map.ppm -o", "-o out.ppm -m")
-  scenarios.run(main, autostart: false, () => {
+  on_machine(() => {
     names = write_shoot(gray_frames("xP("))
     earlier = "P6\n# made by empty-square\n1 1\n255\nZZZ"
     write_file("out.ppm", earlier)
     expect run_command("{outputs} {names.join(" ")}") == CommandResult {
       exit_code: 2,
-      stderr: "empty-square: \"frame-01.ppm\" would be replaced, but isn't marked as made by "
+      stderr: "empty-square: \"frame-1.ppm\" would be replaced, but isn't marked as made by "
         + "empty-square: delete it, or choose another name (see --help)\n",
     }
 
-    expect read_file_bytes("frame-01.ppm") == "P6\n1 1\n255\nxxx".bytes
+    expect read_file_bytes("frame-1.ppm") == "P6\n1 1\n255\nxxx".bytes
     expect read_file_bytes("out.ppm") == earlier.bytes and read_file_bytes("map.ppm") is none
   })
 }
@@ -485,13 +503,23 @@ test "an output that may be written but not read fails the run, and is kept" wit
   })
 }
 
-test "a second run replaces the first one's outputs" with scenarios {
+test "a tolerance that reaches every sample leaves nothing flagged" with scenarios {
   (options, report, mark) = each(
     ("", "flagged 1 of 1 pixels, where fewer than 2 of 3 frames agree\n", red),
     ("--tolerance 40", "flagged 0 of 1 pixels, where fewer than 2 of 3 frames agree\n", gray(0)),
   )
 
-  expect_trial(gray_frames("xP("), options, report, [gray(80)], [mark])
+  expect_stacked(gray_frames("xP("), options, report, [gray(80)], [mark])
+}
+
+test "a second run replaces the first one's outputs" with scenarios {
+  with_square(() => {
+    (_, old_picture, old_map) = outcome(["a", "b", "c"], "")
+    expect old_picture == two_pixels("aaaPPP") and old_map == two_pixels([85, 85, 85, 255, 0, 0])
+
+    (_, picture, map) = outcome(["c"], "")
+    expect picture == two_pixels("eeezzz") and map == two_pixels([0, 0, 0, 0, 0, 0])
+  })
 }
 
 test "damage that's found in the last strip leaves the old outputs" with scenarios {

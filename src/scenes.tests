@@ -99,6 +99,9 @@ pub fn ppm_file(format: Format, pixels: [Color], comment: Str = "") -> List<u8> 
   concat([header, raster(pixels, format.max_value)])
 }
 
+// The files that the scene's frames would be.
+pub fn Scene.files(self) -> List<List<u8>> { @frames.map(frame => ppm_file(@format, frame)) }
+
 // A whole picture or map, as the program saves it.
 pub fn output_file(format: Format, pixels: [Color]) -> List<u8> {
   ppm_file(format, pixels, "# made by empty-square\n")

@@ -1,5 +1,8 @@
 import random
-import ./color { Color }
+import server/scenarios { read_file_bytes, run_command, write_file }
+import ./main {
+  expect_stacked, gray, gray_frames, red, row_frames, two_pixels, with_square, yellow,
+}
 import ./model { plain_agreeing, plain_leader }
 import ./ppm { Format }
 import ./scenes { Scene, Shoot, rgb }
@@ -55,4 +58,124 @@ test "a sample that isn't a voter can't lead, though the voters agree with it" {
   expect leader_of(grays, 0b111, 10) == (grays[1], 3)
   expect leader_of(grays, 0b101, 10) == (grays[0], 1)
   expect leader_of(grays, 0, 10).1 == 0
+}
+
+// The rest run the whole command, with the helpers in main.tests.
+
+test "the commonest color shows through a crowd, if more than a fifth agree" with scenarios {
+  with_square(() => {
+    write_file("d", "P6 2 1 255\n!!!ZZZ")
+    write_file("e", "P6 2 1 255\n!!!!!!")
+    expect run_command("a b c d e -o out -m map --choose commonest --tolerance 0").exit_code == 0
+    expect read_file_bytes("out") == two_pixels("!!!PPP")
+    expect read_file_bytes("map") == two_pixels([255, 255, 0, 255, 0, 0])
+  })
+}
+
+test "pavement that three frames of seven show is only found by commonest" with scenarios {
+  rows = ["zzz", "!!!", "ZZZ", "xxx", "444", "yyy", "GGG"]
+  (choose, report, pixel, mark) = each(
+    (
+      "commonest",
+      "flagged 0 of 1 pixels, where fewer than 2 of 7 frames agree\nreplaced: 1; close calls: 0\n",
+      gray(121),
+      gray(146),
+    ),
+    ("middle", "flagged 1 of 1 pixels, where fewer than 4 of 7 frames agree\n", gray(90), red),
+  )
+
+  expect_stacked(row_frames(rows), "--choose {choose}", report, [pixel], [mark])
+}
+
+test "a coat of middle brightness gives way to the mean of two grays" with scenarios {
+  report = "flagged 0 of 1 pixels, where fewer than 2 of 3 frames agree\n"
+    + "replaced: 1; close calls: 0\n"
+  expect_stacked(
+    row_frames(["hhh", "~_e", "ddd"]),
+    "--choose commonest --mode mean",
+    report,
+    [gray(102)],
+    [gray(85)],
+  )
+}
+
+test "neither a majority nor a pixel where nothing agrees is replaced" with scenarios {
+  rows = ["xxxyyy", "(((!!!", "(((ccc", "xxxMMM", "(((777"]
+  report = "flagged 1 of 2 pixels, where fewer than 2 of 5 frames agree\n"
+    + "replaced: 0; close calls: 0\n"
+  expect_stacked(
+    row_frames(rows),
+    "--choose commonest",
+    report,
+    [gray(40), gray(77)],
+    [gray(102), red],
+  )
+}
+
+test "with few frames, commonest still flags a pixel where no two agree" with scenarios {
+  rows = ["(((ddd", "<<<ddd", "PPP(((", "dddFFF"]
+  report = "flagged 1 of 2 pixels, where fewer than 2 of 4 frames agree\n"
+    + "replaced: 1; close calls: 1\n"
+  expect_stacked(
+    row_frames(rows),
+    "--choose commonest",
+    report,
+    [gray(60), gray(100)],
+    [red, yellow],
+  )
+}
+
+test "one frame is only enough for commonest if that's asked for, or it's alone" with scenarios {
+  (options, flags, pixel, mark) = each(
+    ("", "1 of 1 pixels, where fewer than 2 of 3", gray(100), red),
+    ("--min-agreeing 1", "0 of 1 pixels, where fewer than 1 of 3", gray(100), gray(170)),
+    ("--every 3", "0 of 1 pixels, where fewer than 1 of 1", gray(120), gray(0)),
+  )
+
+  report = "flagged {flags} frames agree\nreplaced: 0; close calls: 0\n"
+  expect_stacked(gray_frames("xdP"), "--choose commonest {options}", report, [pixel], [mark])
+}
+
+test "of two colors that are as common, the darker wins a close call" with scenarios {
+  report = "flagged 0 of 1 pixels, where fewer than 2 of 5 frames agree\n"
+    + "replaced: 1; close calls: 1\n"
+  expect_stacked(gray_frames("x(Px("), "--choose commonest", report, [gray(40)], [yellow])
+}
+
+test "a red pixel is no close call, but counts as replaced" with scenarios {
+  report = "flagged 1 of 1 pixels, where fewer than 3 of 5 frames agree\n"
+    + "replaced: 1; close calls: 0\n"
+  expect_stacked(
+    gray_frames("x(Px("),
+    "--choose commonest --min-agreeing 3",
+    report,
+    [gray(40)],
+    [red],
+  )
+}
+
+test "a rival is more than twice the tolerance away" with scenarios {
+  rows = ["HHH(((", "(((III", "HHH(((", "(((III", "HHH(((", "(((III"]
+  report = "flagged 0 of 2 pixels, where fewer than 2 of 6 frames agree\n"
+    + "replaced: 0; close calls: 1\n"
+  expect_stacked(
+    row_frames(rows),
+    "--choose commonest",
+    report,
+    [gray(40), gray(40)],
+    [gray(128), yellow],
+  )
+}
+
+test "both lines of the report have commas" with scenarios {
+  rows = ["x", "(", "P", "x", "("].map(byte => byte.repeat(3 * 1204))
+  report = "flagged 0 of 1,204 pixels, where fewer than 2 of 5 frames agree\n"
+    + "replaced: 1,204; close calls: 1,204\n"
+  expect_stacked(
+    row_frames(rows.map(row => row[..])),
+    "--choose commonest",
+    report,
+    List.filled(1204, gray(40)),
+    List.filled(1204, yellow),
+  )
 }

@@ -1,0 +1,45 @@
+// These tests run the whole command, with the helpers in main.tests.
+import server/scenarios { run_command }
+import ./main { expect_nothing_saved, gray_frames, on_machine, with_square, write_shoot }
+
+test "a mistake in the command line exits with 2" with scenarios {
+  with_square(() => {
+    arguments = each(
+      "-o out -m map",
+      "a -o out",
+      "a -o out -m map --strip-rows 0",
+      "a -o out -m map --tolerance 256",
+      "a -o out -m map --min-agreeing 0",
+      "a b -o out -m map --min-agreeing 3",
+    )
+
+    expect run_command(arguments).exit_code == 2
+  })
+}
+
+test "any other choice is a mistake in the command line" with scenarios {
+  with_square(() => {
+    result = run_command("a -o out -m map --choose darkest")
+    expect result.exit_code == 2 and result.stdout == "" and result.stderr.contains("--choose")
+    expect_nothing_saved()
+  })
+}
+
+test "a bad step, or more to agree than are used, is a mistake in the command line" with scenarios {
+  (options, message) = each(
+    ("--every 2 --min-agreeing 4", "--min-agreeing is more than the number of frames that --every"),
+    ("--min-agreeing 7", "--min-agreeing is more than the number of frames (see --help)"),
+    ("--every 0", "--every"),
+    ("--every -1", "--every"),
+    ("--every 1.5", "--every"),
+    ("--every third", "--every"),
+    ("--every", "--every"),
+  )
+
+  on_machine(() => {
+    names = write_shoot(gray_frames("PPPPPP"))
+    result = run_command("{names.join(" ")} -o out -m map {options}")
+    expect result.exit_code == 2 and result.stdout == "" and result.stderr.contains(message)
+    expect_nothing_saved()
+  })
+}

@@ -97,6 +97,26 @@ test "mean mode averages only the samples that agree" with scenarios {
   })
 }
 
+test "16-bit frames give a 16-bit picture, and an 8-bit map" with scenarios {
+  on_machine(() => {
+    write_file("a", "P6\n2 1\n65535\ndddddddddddd")
+    write_file("b", "P6\n2 1\n65535\ntttttttututu")
+    (report, picture, map) = outcome(["a", "b"], "--mode mean")
+    expect report == "flagged 1 of 2 pixels, where fewer than 2 of 2 frames agree\n"
+    expect picture == output_file(Format { width: 2, height: 1, max_value: 65_535 }, [
+      gray(27_756),
+      gray(25_700),
+    ])
+    expect map == two_pixels([0, 0, 0, 255, 0, 0])
+  })
+}
+
+test "a coat of middle brightness gives way to its stand-in" with scenarios {
+  frames = row_frames(["OOO", "PPP", "|G-", "QQQ", "RRR"])
+  report = "flagged 0 of 1 pixels, where fewer than 3 of 5 frames agree\n"
+  expect_stacked(frames, "", report, [gray(81)], [gray(51)])
+}
+
 test "the tolerance and the number that must agree can be chosen" with scenarios {
   with_square(() => {
     expect run_command("a b c -o out -m map --tolerance 49 --min-agreeing 3").exit_code == 0
@@ -113,6 +133,19 @@ test "a tolerance that reaches every sample leaves nothing flagged" with scenari
   )
 
   expect_stacked(gray_frames("xP("), options, report, [gray(80)], [mark])
+}
+
+test "the last strip may be short, and the headers may differ in length" with scenarios {
+  on_machine(() => {
+    write_file("a", "P6\n1 3\n255\nddd###ZZZ")
+    write_file("b", "P6\n# from a camera\n1 3\n255\neee<<<[[[")
+    write_file("c", `P6 1 3 255 (((xxx\\\`)
+    format = Format { width: 1, height: 3, max_value: 255 }
+    (report, picture, map) = outcome(["a", "b", "c"], "--mode mean --strip-rows 2")
+    expect report == "flagged 1 of 3 pixels, where fewer than 2 of 3 frames agree\n"
+    expect picture == output_file(format, [gray(101), gray(60), gray(91)])
+    expect map == output_file(format, [gray(85), red, gray(0)])
+  })
 }
 
 test "a strip may be taller than the frames" with scenarios {
@@ -168,6 +201,21 @@ test "a frame that can't be used is named, and nothing is saved" with scenarios 
 
     expect run_command("a {name} c -o out -m map")
       == CommandResult { exit_code: 1, stderr: "empty-square: {message}\n" }
+    expect_nothing_saved()
+  })
+}
+
+test "a frame of another shape, or with a value above its maximum, fails the run" with scenarios {
+  (first, second, message) = each(
+    ("P6\n2 1\n255\ndddPPP", "P6\n1 2\n255\ndddPPP", "b: it's 1x2 with values up to 255, but"),
+    ("P6\n1 1\n100\nddd", "P6\n1 1\n100\ndde", "b: it has a value above its maximum of 100"),
+  )
+
+  on_machine(() => {
+    write_file("a", first)
+    write_file("b", second)
+    result = run_command("a b -o out -m map")
+    expect result.exit_code == 1 and result.stdout == "" and result.stderr.contains(message)
     expect_nothing_saved()
   })
 }

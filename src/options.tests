@@ -1,6 +1,19 @@
 // These tests run the whole command, with the helpers in main.tests.
-import server/scenarios { run_command }
-import ./main { expect_nothing_saved, gray_frames, on_machine, with_square, write_shoot }
+import server/scenarios { run_command, write_file }
+import ./main {
+  expect_nothing_saved, gray_frames, on_machine, outcome, two_pixels, with_square, write_shoot,
+}
+
+test "an option that's given twice takes its last value" with scenarios {
+  on_machine(() => {
+    write_file("a", "P6\n2 1\n255\ndddPPP")
+    write_file("b", "P6\n2 1\n255\ndddQQQ")
+    options = "--min-agreeing 3 --tolerance 200 --tolerance 0"
+    (report, picture, map) = outcome(["a", "./a", "b"], options)
+    expect report == "flagged 1 of 2 pixels, where fewer than 3 of 3 frames agree\n"
+    expect picture == two_pixels("dddPPP") and map == two_pixels([0, 0, 0, 255, 0, 0])
+  })
+}
 
 test "a mistake in the command line exits with 2" with scenarios {
   with_square(() => {

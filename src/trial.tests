@@ -5,7 +5,8 @@ import ./main {
   write_shoot, yellow,
 }
 import ./policy { ChoiceRule, Mode }
-import ./scenes { Shoot }
+import ./ppm { Format }
+import ./scenes { Shoot, output_file }
 
 fn is_before(a: Str, b: Str) -> Bool { shooting_order(a) < shooting_order(b) }
 
@@ -50,6 +51,17 @@ test "a trial uses the first frame and every Nth, and doesn't scale --min-agreei
     [gray(101)],
     [gray(0)],
   )
+}
+
+test "a trial counts from frame-8, though frame-10 is listed first" with scenarios {
+  on_machine(() => {
+    names: List<Text> = ["frame-10.ppm", "frame-11.ppm", "frame-8.ppm", "frame-9.ppm"]
+    for index, file in gray_frames("Fhd(") { write_file(names[index], file) }
+    format = Format { width: 1, height: 1, max_value: 255 }
+    (report, picture, map) = outcome(names, "--every 3")
+    expect report == "flagged 0 of 1 pixels, where fewer than 2 of 2 frames agree\n"
+    expect picture == output_file(format, [gray(100)]) and map == output_file(format, [gray(0)])
+  })
 }
 
 test "a step of the whole shoot or more uses just the first frame" with scenarios {

@@ -45,6 +45,18 @@ test "an earlier output may be a frame" with scenarios {
   })
 }
 
+test "an earlier output isn't replaced while it's listed, even if it's skipped" with scenarios {
+  on_machine(() => {
+    earlier = "P6\n# made by empty-square\n1 1\n255\nPPP"
+    write_file("a", "P6\n1 1\n255\nddd")
+    write_file("old", earlier)
+    result = run_command("a old -o old -m map --every 2")
+    expect result.exit_code == 2 and result.stdout == "" and result.stderr.contains("both a frame")
+    expect read_file_bytes("old") == earlier.bytes
+    expect_nothing_saved()
+  })
+}
+
 test "a frame that takes the place of a forgotten output's name is kept" with scenarios {
   outputs = each("-m map.ppm -o", "-o out.ppm -m")
   on_machine(() => {

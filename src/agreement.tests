@@ -1,6 +1,5 @@
 import ./model { plain_agreeing, plain_mean, plain_median }
-import ./ppm { Format }
-import ./scenes { Scene, Shoot, rgb }
+import ./scenes { Scene, Shoot, one_pixel, rgb }
 import ./tile { Tile, color_at }
 
 // The number of samples that agree at the scene's first pixel, and their mean.
@@ -23,11 +22,6 @@ fn survey_at<bits>(scene: Scene, tolerance: u16) -> (Int, Color) {
   // The other lanes have other pixels, and each needs a sample to average.
   for k in 1..lanes { agreeing[0][k] = 1 }
   (counts[0], color_at(mean(samples, agreeing), 0))
-}
-
-fn one_pixel(samples: [Color]) -> Scene {
-  format = Format { width: 1, height: 1, max_value: 65_535 }
-  Scene { format, frames: samples.map(sample => List.filled(1, sample)) }
 }
 
 test "the count and the mean are those of a plain filter" (shoot: Shoot, tolerance: u16) {

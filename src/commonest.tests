@@ -4,8 +4,7 @@ import ./main {
   expect_stacked, gray, gray_frames, red, row_frames, two_pixels, with_square, yellow,
 }
 import ./model { plain_agreeing, plain_leader }
-import ./ppm { Format }
-import ./scenes { Scene, Shoot, rgb }
+import ./scenes { Scene, Shoot, one_pixel, rgb }
 import ./sliced { any_subset, members }
 import ./tile { Tile, batches }
 
@@ -35,9 +34,8 @@ test "the leader of a set is that of a plain count" (shoot: Shoot, levels: u8) {
 
 // `voters` has a bit for each sample. Returns the leader, and how many agree with it.
 fn leader_of(samples: [Color], voters: u32, tolerance: u16) -> (Color, Int) {
-  format = Format { width: 1, height: 1, max_value: 65_535 }
   var tile = Tile.new<16>(samples.size), agreeing = [zeros]
-  tile.load(Scene { format, frames: samples.map(sample => List.filled(1, sample)) }.strip(), 0)
+  tile.load(one_pixel(samples).strip(), 0)
   found = leaders(tile.samples(0), [[voters; lanes]], tolerance, edit agreeing)
   (color_at(found.colors, 0), found.agreeing[0])
 }

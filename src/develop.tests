@@ -2,7 +2,7 @@ import io
 import system { FakeDisk }
 import ./model { plain_stack }
 import ./policy { ChoiceRule, Mode }
-import ./scenes { Few, Shoot, output_file, ppm_file }
+import ./scenes { Few, Shoot, output_file }
 
 with Fs, Disk, FileInfo, FileControl = FakeDisk.new()
 
@@ -34,7 +34,7 @@ test "strips that end inside a row give the model's files" (
   pixels: Few,
 ) {
   scene = shoot.scene()
-  for index, frame in scene.frames { Fs.files["f{index}"] = ppm_file(scene.format, frame) }
+  for index, file in scene.files() { Fs.files["f{index}"] = file }
   frames = Frames.open(List.filled_by<Path>(shoot.frames, index => "./f{index}"), keep_open: 3)
   policy = Policy {
     mode,
@@ -49,12 +49,21 @@ test "strips that end inside a row give the model's files" (
   expect io.read("map") == output_file(Format { ..scene.format, max_value: 255 }, expected.map)
 }
 
+// Makes a strip of each pixel. By default there's no sync until the end, since these outputs are
+// smaller than the usual space between syncs, as the end of any picture is.
+fn develop_by_pixel(frames: Frames, sync_bytes: SyncBytes = usual_sync_bytes) {
+  policy = Policy { mode: :median, tolerance: 16, min_agreeing: 1, choose: :middle }
+  _ = develop(frames, policy, 1, "out", "map", sync_bytes)
+}
+
+// This is one pixel, so there's a sync after each of those strips.
+const every_strip = 3
+
 test "nothing is saved if an open frame was replaced during the run" {
   io.save("frame", "P6 1 2 255\nrgbrgb")
   frames = Frames.open(["frame"], keep_open: 1)
   io.save("frame", "P6 1 2 255\nRGBRGB")
-  policy = Policy { mode: :median, tolerance: 16, min_agreeing: 1, choose: :middle }
-  expect develop(frames, policy, 1, "out", "map") fails io.Error { reason: :changed, .. }
+  expect develop_by_pixel(frames) fails io.Error { reason: :changed, .. }
   expect io.list_names(".") == ["frame"]
 }
 
@@ -62,18 +71,15 @@ fn tall_file(row: Str) -> List<u8> {
   concat(["P6\n# made by empty-square\n1 4\n255\n", row.repeat(4)])
 }
 
-// Replaces two old outputs in four strips, with a sync after each. Returns true if that succeeds.
-fn develop_with_syncs(frames: Frames) -> Bool {
-  policy = Policy { mode: :median, tolerance: 16, min_agreeing: 1, choose: :middle }
-  _ = develop(frames, policy, 1, "out", "map", sync_bytes: 3) catch _ { return false }
-  true
-}
-
 fn open_beside_old_outputs() -> Frames {
   io.save("frame", tall_file("rgb"))
   io.save("out", "old")
   io.save("map", "old")
   Frames.open(["frame"], keep_open: 1)
+}
+
+fn expect_old_outputs() {
+  expect io.read("out") == "old".bytes and io.read("map") == "old".bytes
 }
 
 fn expect_whole_outputs(has_succeeded: Bool) {
@@ -86,8 +92,8 @@ fn expect_whole_outputs(has_succeeded: Bool) {
 test "a sync that fails between strips fails the run, and leaves the old outputs" {
   frames = open_beside_old_outputs()
   Fs.syncs_before_failure = each(0..8)
-  expect not develop_with_syncs(frames)
-  expect io.read("out") == "old".bytes and io.read("map") == "old".bytes
+  expect develop_by_pixel(frames, sync_bytes: every_strip) fails io.Error { .. }
+  expect_old_outputs()
   expect io.list_names(".") == ["frame", "map", "out"]
 }
 
@@ -96,7 +102,8 @@ test "whichever one write or sync fails, the outputs are whole after a restart" 
   frames = open_beside_old_outputs()
   (before, change) = (Fs.changes_tried, each(0..40))
   Fs.failing_changes = [change]
-  has_succeeded = develop_with_syncs(frames)
+  var has_succeeded = true
+  develop_by_pixel(frames, sync_bytes: every_strip) catch _ { has_succeeded = false }
 
   // Changes 1 and 3 copy the old outputs' permissions, and std only logs a failure of that.
   expect has_succeeded == (change is 1 | 3 or Fs.changes_tried - before <= change)
@@ -109,27 +116,17 @@ test "whichever one write or sync fails, the outputs are whole after a restart" 
 test "wherever the power is cut among the syncs, the outputs are whole" {
   frames = open_beside_old_outputs()
   Disk.power_loss_after = each(0..40)
-  has_succeeded = develop_with_syncs(frames)
+  var has_succeeded = true
+  develop_by_pixel(frames, sync_bytes: every_strip) catch _ { has_succeeded = false }
   Disk.restart(each(0..10))
   expect_whole_outputs(has_succeeded)
-}
-
-// The outputs are smaller than the usual space between syncs, as the end of any picture is.
-fn develop_as_usual(frames: Frames) {
-  _ = develop(
-    frames,
-    Policy { mode: :median, tolerance: 16, min_agreeing: 1, choose: :middle },
-    1,
-    "out",
-    "map",
-  )
 }
 
 test "a disk that has room for just one output leaves both old ones" {
   frames = open_beside_old_outputs()
   Fs.free_bytes = tall_file("rgb").size + 7
-  expect develop_as_usual(frames) fails io.Error { reason: :full, .. }
-  expect io.read("out") == "old".bytes and io.read("map") == "old".bytes
+  expect develop_by_pixel(frames) fails io.Error { reason: :full, .. }
+  expect_old_outputs()
 }
 
 test "however little room there is, both outputs are replaced or neither is" {
@@ -137,11 +134,11 @@ test "however little room there is, both outputs are replaced or neither is" {
   room = each(0..100)
   Fs.free_bytes = room
   if room >= 2 * tall_file("rgb").size {
-    develop_as_usual(frames)
+    develop_by_pixel(frames)
     expect_whole_outputs(has_succeeded: true)
   } else {
-    expect develop_as_usual(frames) fails io.Error { reason: :full, .. }
-    expect io.read("out") == "old".bytes and io.read("map") == "old".bytes
+    expect develop_by_pixel(frames) fails io.Error { reason: :full, .. }
+    expect_old_outputs()
   }
 
   expect io.list_names(".") == ["frame", "map", "out"]
@@ -151,6 +148,6 @@ test "however little room there is, both outputs are replaced or neither is" {
 test "no output is replaced until a sync of each has succeeded" {
   frames = open_beside_old_outputs()
   Fs.syncs_before_failure = each(0..2)
-  expect develop_as_usual(frames) fails io.Error { .. }
-  expect io.read("out") == "old".bytes and io.read("map") == "old".bytes
+  expect develop_by_pixel(frames) fails io.Error { .. }
+  expect_old_outputs()
 }

@@ -1,8 +1,7 @@
 import random
 import ./color { Color }
 import ./model { plain_median }
-import ./ppm { Format }
-import ./scenes { Scene, Shoot, rgb }
+import ./scenes { Scene, Shoot, one_pixel, rgb }
 import ./sliced { any_subset, members }
 import ./tile { Tile, batches, color_at }
 
@@ -28,8 +27,7 @@ fn medians_at<bits>(scene: Scene) -> List<Color> {
 }
 
 fn median_of(samples: [Color], max_value: u16) -> Color {
-  format = Format { width: 1, height: 1, max_value }
-  scene_medians(Scene { format, frames: samples.map(sample => List.filled(1, sample)) })[0]
+  scene_medians(one_pixel(samples, max_value))[0]
 }
 
 test "selection finds what sorting does" (shoot: Shoot) {

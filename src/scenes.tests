@@ -46,6 +46,12 @@ pub fn make_scene(format: Format, frame_count: Size, palette: Palette, seed: u32
   Scene { format, frames }
 }
 
+// A scene of one pixel, with a frame for each sample.
+pub fn one_pixel(samples: [Color], max_value: u16 = 65_535) -> Scene {
+  format = Format { width: 1, height: 1, max_value }
+  Scene { format, frames: samples.map(sample => List.filled(1, sample)) }
+}
+
 fn any_color(edit rng: random.Rng, palette: Palette, top: Int, pixel: Size) -> Color {
   // Steps of (19, 0, -54) and (-1, 3, -26) change brightness by 0 and by 1.
   if palette is :ties {

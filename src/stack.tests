@@ -2,7 +2,7 @@ import random
 import ./model { plain_median, plain_stack }
 import ./ppm { Format }
 import ./policy { ChoiceRule, Mode }
-import ./scenes { Few, Palette, Scene, Shoot, make_scene, raster, rgb }
+import ./scenes { Few, Palette, Scene, Shoot, make_scene, one_pixel, raster, rgb }
 
 fn stack_scene(scene: Scene, policy: Policy) -> Stacked {
   stack(scene.strip(), scene.format.max_value, policy)
@@ -65,8 +65,7 @@ test "the frames' order changes nothing" (
 }
 
 fn stack_pixel(samples: [Color], max_value: u16, policy: Policy) -> Stacked {
-  format = Format { width: 1, height: 1, max_value }
-  stack_scene(Scene { format, frames: samples.map(sample => List.filled(1, sample)) }, policy)
+  stack_scene(one_pixel(samples, max_value), policy)
 }
 
 test "a coat whose brightness falls within the pavement's noise leaves no speck" {
@@ -172,9 +171,7 @@ test "twice the tolerance may be more than full brightness" {
 
 test "the most frames, all white, overflow no count or sum" {
   set_time_limit(120s)
-  format = Format { width: 1, height: 1, max_value: 65_535 }
-  white = List.filled(1, rgb(65_535, 65_535, 65_535))
-  scene = Scene { format, frames: List.filled(65_535, white) }
+  scene = one_pixel(List.filled(65_535, rgb(65_535, 65_535, 65_535)))
   expect stack_scene(scene, Policy {
     mode: :mean,
     tolerance: 0,

@@ -1,15 +1,16 @@
-#!/usr/bin/env python3
+#!/usr/bin/env -S python3 -B
 """Kills runs of the built program, and checks what README.md says of the hidden files they leave."""
 import glob
 import os
 import random
 import signal
-import subprocess
 import time
+
+import program
 
 # With so many frames and no majority, a run on one core takes a few seconds.
 FRAMES = [f"f{index}" for index in range(4000)]
-OPTIONS = ["-o", "clean.ppm", "-m", "map.ppm", "--choose", "commonest"]
+OPTIONS = ["--choose", "commonest"]
 started = []
 
 
@@ -20,8 +21,7 @@ def hidden():
 def start_and_pause():
     """Returns a run that has begun both of its outputs."""
     before = hidden()
-    command = [os.environ["PROGRAM"], *FRAMES, *OPTIONS]
-    run = subprocess.Popen(command, env={**os.environ, "STET_CORES": "1"})
+    run = program.start(FRAMES, *OPTIONS, cores=1)
     started.append(run)
     while len(hidden() - before) < 2:
         assert run.poll() is None
@@ -37,7 +37,7 @@ def kill(run):
 
 
 def run_quickly():
-    subprocess.run([os.environ["PROGRAM"], FRAMES[0], *OPTIONS], check=True)
+    program.stack(FRAMES[:1], *OPTIONS)
 
 
 rng = random.Random(1)

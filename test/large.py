@@ -1,43 +1,31 @@
-#!/usr/bin/env python3
+#!/usr/bin/env -S python3 -B
 """Runs the built program on 300 frames of 24 megapixels, and on the most frames that it takes.
 
 It takes a few seconds on an optimized build, and far longer on a development build.
 """
-import itertools
 import os
 import resource
 import subprocess
 import sys
 
+import program
+from program import links
+
 SHOOT = os.path.join(os.path.dirname(os.path.abspath(__file__)), "..", "demo", "shoot.py")
-link_names = map(str, itertools.count(1))
 
 
 def run(frames, *options):
     """Returns the exit code and the peak memory in megabytes."""
-    command = [os.environ["PROGRAM"], *frames, "-o", "out", "-m", "map", *options]
-    process = subprocess.Popen(command, env={**os.environ, "STET_CORES": "4"})
+    process = program.start(frames, *options)
     _, status, usage = os.wait4(process.pid, 0)
     return os.waitstatus_to_exitcode(status), usage.ru_maxrss // 1024
 
 
-def links(frame, count):
-    """Returns that many new names for a frame, which are the next numbers."""
-    names = list(itertools.islice(link_names, count))
-    for name in names:
-        os.symlink(frame, name)
-    return names
-
-
 def picture_is(frame):
     """Reads a piece at a time, since this script's peak memory would count as the next run's."""
-    with open("out", "rb") as out, open(frame, "rb") as file:
-        if out.readline() != file.readline() or out.readline() != b"# made by empty-square\n":
-            return False
-        while piece := file.read(1 << 20):
-            if out.read(1 << 20) != piece:
-                return False
-        return not out.read(1)
+    with open(frame, "rb") as file:
+        pieces = program.read_output(program.PICTURE)
+        return all(file.read(len(piece)) == piece for piece in pieces) and not file.read(1)
 
 
 # There are far more frames than the program may have open.

@@ -1,17 +1,16 @@
-#!/usr/bin/env python3
+#!/usr/bin/env -S python3 -B
 """Compares the built program's files with those of a plain model that sorts.
 
 src/model.tests does the same on more scenes, but tests there run the vector code a lane at a time.
 """
 import itertools
-import os
 import random
 import resource
-import subprocess
+
+import program
 
 WIDTH, HEIGHT = 45, 3
 RED, YELLOW = (255, 0, 0), (255, 255, 0)
-MADE_BY = b"# made by empty-square\n"
 
 # Some of the frames stay open, and the rest are opened for each read.
 resource.setrlimit(resource.RLIMIT_NOFILE, (128, 128))
@@ -110,10 +109,10 @@ def report(marks, replaced, frames, rule):
     return text
 
 
-def ppm(pixels, top, comment=b""):
+def ppm(pixels, top):
     size = 2 if top > 255 else 1
     raster = b"".join(value.to_bytes(size, "big") for color in pixels for value in color)
-    return b"P6\n%s%d %d\n%d\n" % (comment, WIDTH, HEIGHT, top) + raster
+    return b"P6\n%d %d\n%d\n" % (WIDTH, HEIGHT, top) + raster
 
 
 rng = random.Random(1)
@@ -128,12 +127,9 @@ for top in 127, 255, 4095, 65535:
         settings = ("median", 16), ("median", 0), ("mean", 16), ("mean", 255)
         for (mode, levels), rule in itertools.product(settings, ("middle", "commonest")):
             options = ["--mode", mode, "--tolerance", str(levels), "--choose", rule]
-            command = [os.environ["PROGRAM"], *names, "-o", "out", "-m", "map", "--strip-rows", "2"]
-            environment = {**os.environ, "STET_CORES": "4"}
-            printed = subprocess.check_output(command + options, env=environment, text=True)
+            printed, saved_picture, saved_map = program.stack(names, "--strip-rows", "2", *options)
             pixels = [stack(samples, top, levels, mode, rule) for samples in zip(*frames)]
             picture, marks, replaced = zip(*pixels)
             assert printed == report(marks, replaced, count, rule), (top, count, options)
-            with open("out", "rb") as out, open("map", "rb") as saved_map:
-                assert out.read() == ppm(picture, top, MADE_BY), (top, count, options)
-                assert saved_map.read() == ppm(marks, 255, MADE_BY), (top, count, options)
+            assert saved_picture == ppm(picture, top), (top, count, options)
+            assert saved_map == ppm(marks, 255), (top, count, options)

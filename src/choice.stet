@@ -10,7 +10,7 @@ import ./color { Color }
 import ./median { Selector }
 import ./planes { Lane, Plane, Row, all_or_none, group_frames, lanes, pick, row_of, zeros }
 import ./policy { majority }
-import ./rules { agreeing_with, agrees, median_or_stand_in, first_choice_is_a_peer }
+import ./rules { agreeing_with, agrees, first_choice_is_a_peer, median_or_stand_in }
 import ./strip { FrameCount }
 import ./tile { Colors, Samples, color_at, color_in, everyone_is_each_frame, is_color }
 

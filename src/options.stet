@@ -40,7 +40,7 @@ pub fn Options.policy(self, frames: FrameCount) -> Policy {
   Policy { mode: @mode, tolerance: @tolerance, min_agreeing, choose: @choose }
 }
 
-// What that policy should be, by README.md's table of options.
+// What that policy should be, with the defaults that README.md gives.
 pub spec fn Options.asks_for(self, policy: Policy, frames: FrameCount) -> Bool {
   share = if @choose is :middle { 2 } else { 5 }
   policy.mode == @mode

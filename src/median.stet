@@ -11,7 +11,7 @@ import ./planes {
   row_of, size_of, value_of, zeros,
 }
 import ./rules {
-  Order, is_within, luma, median, median_is_its_own_peer, median_in, median_exists, median_is,
+  Order, is_within, luma, median, median_exists, median_in, median_is, median_is_its_own_peer,
   peers_of, place, stand_in,
 }
 import ./selection { break_tie, is_selection, select }
